@@ -1,0 +1,92 @@
+// A show as it's programmed: its scopes, its cues, and the action that each cue has for a scope.
+
+import idmap { Id, IdMap, ManyToMany }
+
+// Puts one scope into one state. It has to set all of that state, and not adjust what's there,
+// because a jump runs it without the actions that come before it.
+pub type Action = later fn()
+
+pub type Scope { start: Action }
+pub type Cue { at: Duration }
+pub type ScopeId = Id<Scope>
+pub type CueId = Id<Cue>
+
+// Names an action: the one that a cue has for a scope, or with no cue, the scope's starting state.
+internal data Recall { scope: ScopeId, cue: CueId? }
+
+pub type Show {
+  scopes: IdMap<Scope> = IdMap.new(),
+  cues: IdMap<Cue> = IdMap.new(),
+  actions: ManyToMany<Cue, Scope, Action> = ManyToMany.new(),
+}
+  claim @actions.joins(@cues, @scopes)
+
+// The cue already has an action for the scope.
+pub data AlreadyAttached {}
+
+AlreadyAttached is Shown {
+  fn text(self) -> Text { "the cue already has an action for that scope" }
+}
+
+// Returns a show with no scopes or cues.
+pub fn Show.new() -> Show { Show {} }
+
+// Adds a scope, such as the lights. `start` recalls the state that it has before any of its cues.
+pub fn Show.add_scope(edit self, take start: Action) -> ScopeId {
+  claim not (old self).has_scope(result)
+  claim every scope: ScopeId {
+    @has_scope(scope) == (scope == result or (old self).has_scope(scope))
+  }
+
+  @scopes.add(Scope { start })
+}
+
+// Adds a cue at a position on the timecode. Cues can be added in any order.
+pub fn Show.add_cue(edit self, at: Duration) -> CueId {
+  claim not (old self).has_cue(result) and @has_cue(result) and @time_of(result) == at
+  claim every cue: CueId {
+    if (old self).has_cue(cue) { @has_cue(cue) and @time_of(cue) == (old self).time_of(cue) }
+  }
+
+  @cues.add(Cue { at })
+}
+
+// Stores the action that a cue runs for a scope. Both ids have to come from this show.
+//
+// A second action for the pair is refused, since a jump could only recall one of the two.
+pub fn Show.attach(edit self, cue: CueId, scope: ScopeId, take action: Action)
+    fails AlreadyAttached {
+  require @has_cue(cue) and @has_scope(scope)
+
+  claim fails == (old self).is_attached(cue, scope)
+  claim every c: CueId {
+    every s: ScopeId {
+      @is_attached(c, s) == ((c == cue and s == scope) or (old self).is_attached(c, s))
+    }
+  }
+
+  if not @actions.add(cue, scope, action) { fail AlreadyAttached {} }
+}
+
+pub fn Show.has_scope(self, scope: ScopeId) -> Bool { @scopes.has(scope) }
+pub fn Show.has_cue(self, cue: CueId) -> Bool { @cues.has(cue) }
+pub fn Show.is_attached(self, cue: CueId, scope: ScopeId) -> Bool { @actions.has(cue, scope) }
+
+pub fn Show.time_of(self, cue: CueId) -> Duration {
+  require @has_cue(cue)
+
+  @cues.at(cue).at
+}
+
+internal fn Show.run(self, recall: Recall) uses tasks {
+  proved require @has_action(recall)
+
+  match recall.cue {
+    some(cue) => @actions.at(cue, recall.scope)()
+    none => @scopes.at(recall.scope).start()
+  }
+}
+
+internal spec fn Show.has_action(self, recall: Recall) -> Bool {
+  @has_scope(recall.scope) and if recall.cue is some(cue) { @is_attached(cue, recall.scope) }
+}
