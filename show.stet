@@ -78,6 +78,51 @@ pub fn Show.time_of(self, cue: CueId) -> Duration {
   @cues.at(cue).at
 }
 
+// Returns the recalls that bring every scope to its state at a position, one for each scope.
+internal fn Show.merged_recall(self, position: Duration) -> List<Recall> {
+  claim every scope: ScopeId {
+    if @has_scope(scope) {
+      any recall in result { recall.scope == scope }
+    }
+  }
+
+  claim every j in 0..result.size {
+    every i in 0..j { result[i].scope != result[j].scope }
+  }
+
+  claim every recall in result { @has_action(recall) and @is_state_at(recall, position) }
+
+  @scopes.ids().map(scope => Recall { scope, cue: @latest_cue(scope, position) })
+}
+
+fn Show.latest_cue(self, scope: ScopeId, position: Duration) -> CueId? {
+  claim @is_state_at(Recall { scope, cue: result }, position)
+
+  cues = @actions.lefts_of(scope)
+  var latest: CueId? = none
+  for done, cue in cues {
+    invariant match latest {
+      some(best) => @is_reached(best, scope, position) and every other in cues[..done] {
+        other == best or not @is_reached(other, scope, position) or @is_earlier(other, best)
+      }
+      none => every other in cues[..done] { not @is_reached(other, scope, position) }
+    }
+
+    if @time_of(cue) > position { continue }
+    if latest is some(best) and @rank_of(cue) < @rank_of(best) { continue }
+    latest = cue
+  }
+
+  latest
+}
+
+// Cues are in order of time, and those at the same time are in the order that they were added.
+fn Show.rank_of(self, cue: CueId) -> (Duration, Size) {
+  proved require @has_cue(cue)
+
+  (@time_of(cue), @cues.position_of(cue))
+}
+
 internal fn Show.run(self, recall: Recall) uses tasks {
   proved require @has_action(recall)
 
@@ -87,6 +132,29 @@ internal fn Show.run(self, recall: Recall) uses tasks {
   }
 }
 
+// The claims are written in terms of these definitions.
+
 internal spec fn Show.has_action(self, recall: Recall) -> Bool {
   @has_scope(recall.scope) and if recall.cue is some(cue) { @is_attached(cue, recall.scope) }
+}
+
+// The recall is of its scope's latest cue at or before the position, or of the starting state if
+// there's no such cue.
+internal spec fn Show.is_state_at(self, recall: Recall, position: Duration) -> Bool {
+  match recall.cue {
+    some(latest) => @is_reached(latest, recall.scope, position) and every cue: CueId {
+      if @is_reached(cue, recall.scope, position) { cue == latest or @is_earlier(cue, latest) }
+    }
+    none => every cue: CueId { not @is_reached(cue, recall.scope, position) }
+  }
+}
+
+internal spec fn Show.is_reached(self, cue: CueId, scope: ScopeId, position: Duration) -> Bool {
+  @has_cue(cue) and @is_attached(cue, scope) and @cues.at(cue).at <= position
+}
+
+internal spec fn Show.is_earlier(self, a: CueId, b: CueId) -> Bool {
+  if not (@has_cue(a) and @has_cue(b)) { return false }
+  if @cues.at(a).at != @cues.at(b).at { return @cues.at(a).at < @cues.at(b).at }
+  @cues.position_of(a) < @cues.position_of(b)
 }
