@@ -14,12 +14,22 @@ pub type CueId = Id<Cue>
 // Names an action: the one that a cue has for a scope, or with no cue, the scope's starting state.
 internal data Recall { scope: ScopeId, cue: CueId? }
 
+// A cue and a scope that it has an action for.
+internal data Link { cue: CueId, scope: ScopeId }
+
+internal type Place = (Duration, Size, Size)
+
 pub type Show {
   scopes: IdMap<Scope> = IdMap.new(),
   cues: IdMap<Cue> = IdMap.new(),
   actions: ManyToMany<Cue, Scope, Action> = ManyToMany.new(),
+  internal readonly links: List<Link> = [],
 }
   claim @actions.joins(@cues, @scopes)
+  claim every link: Link { @links.has(link) == @actions.has(link.cue, link.scope) }
+  claim every j in 0..@links.size {
+    every i in 0..j { @links[i] != @links[j] }
+  }
 
 // The cue already has an action for the scope.
 pub data AlreadyAttached {}
@@ -66,6 +76,7 @@ pub fn Show.attach(edit self, cue: CueId, scope: ScopeId, take action: Action)
   }
 
   if not @actions.add(cue, scope, action) { fail AlreadyAttached {} }
+  @links.push(Link { cue, scope })
 }
 
 pub fn Show.has_scope(self, scope: ScopeId) -> Bool { @scopes.has(scope) }
@@ -123,6 +134,13 @@ fn Show.rank_of(self, cue: CueId) -> (Duration, Size) {
   (@time_of(cue), @cues.position_of(cue))
 }
 
+// Links run in the order of their cues, and within a cue, in the order that the scopes were added.
+internal fn Show.place_of(self, link: Link) -> Place {
+  proved require @is_attached(link.cue, link.scope)
+
+  (@time_of(link.cue), @cues.position_of(link.cue), @scopes.position_of(link.scope))
+}
+
 internal fn Show.run(self, recall: Recall) uses tasks {
   proved require @has_action(recall)
 
@@ -157,4 +175,24 @@ internal spec fn Show.is_earlier(self, a: CueId, b: CueId) -> Bool {
   if not (@has_cue(a) and @has_cue(b)) { return false }
   if @cues.at(a).at != @cues.at(b).at { return @cues.at(a).at < @cues.at(b).at }
   @cues.position_of(a) < @cues.position_of(b)
+}
+
+// The recalls are those of the cues after `from` and at or before `to`, each once and in order.
+internal spec fn Show.is_play(self, recalls: [Recall], from: Duration, to: Duration) -> Bool {
+  (every recall: Recall { recalls.has(recall) == @is_due(recall, from, to) })
+    and every j in 0..recalls.size {
+      every i in 0..j { @runs_before(recalls[i], recalls[j]) }
+    }
+}
+
+internal spec fn Show.is_due(self, recall: Recall, from: Duration, to: Duration) -> Bool {
+  recall.cue is some(cue) and @is_reached(cue, recall.scope, to) and from < @cues.at(cue).at
+}
+
+internal spec fn Show.runs_before(self, a: Recall, b: Recall) -> Bool {
+  first = a.cue else return false
+  second = b.cue else return false
+  if first != second { return @is_earlier(first, second) }
+  if not (@has_scope(a.scope) and @has_scope(b.scope)) { return false }
+  @scopes.position_of(a.scope) < @scopes.position_of(b.scope)
 }

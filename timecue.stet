@@ -6,7 +6,8 @@ pub module
 must only panic explicitly
 
 import runs
-import ./show as shows
+import ./show as shows { Recall }
+import ./timeline { Timeline }
 
 pub type Scope = shows.Scope
 
@@ -26,26 +27,64 @@ pub fn session<R: Owned, E>(body: scope fn() -> R fails E) -> R fails E uses tas
 
 // Plays one show. It can't be copied, since each copy would run the same cues.
 pub unique type Player {
-  show: Show,
+  timeline: Timeline,
+  longest_step: Step,
 
   // The latest position on the timecode, or none before the first.
   pub readonly position: Duration? = none,
 }
 
+pub type Step = Duration where it >= 0s
+
 // Returns a player of the show as it is now. It recalls nothing until it's given a position.
-pub fn Player.new(take show: Show) -> Player { Player { show } }
+//
+// `longest_step` is the furthest that the timecode moves between two readings in continuous play.
+// If you call `jump_to` for every jump yourself, pass `forever`.
+pub fn Player.new(take show: Show, longest_step: Step = 500ms) -> Player {
+  Player { timeline: Timeline.new(show), longest_step }
+}
+
+// Takes the next reading of the timecode. In continuous play, it runs the actions of the cues that
+// have been reached since the last one. The first reading is a jump, as is any step backward and a
+// step forward of more than `longest_step`.
+pub fn Player.follow(edit self, position: Duration) uses tasks {
+  spec plan = (old self).plan_for(position)
+  claim @position == position
+  claim before Show.run(_, recall) { plan.get(Show.run.calls.size) == recall }
+  claim Show.run.calls.size == plan.size
+
+  @move_to(position, @plan_for(position))
+}
 
 // Moves to a position, forward or back, and recalls each scope once: to its latest cue at or before
 // that position, or to its starting state if it has none.
 pub fn Player.jump_to(edit self, position: Duration) uses tasks {
-  spec plan = (old @show).merged_recall(position)
+  spec plan = (old @timeline.show).merged_recall(position)
   claim @position == position
-  claim before Show.run(_, recall) {
-    Show.run.calls.size < plan.size and recall == plan[Show.run.calls.size]
-  }
-
+  claim before Show.run(_, recall) { plan.get(Show.run.calls.size) == recall }
   claim Show.run.calls.size == plan.size
 
+  @move_to(position, @timeline.show.merged_recall(position))
+}
+
+// Returns what a reading of the timecode calls for.
+fn Player.plan_for(self, position: Duration) -> List<Recall> {
+  claim if @position is some(previous) and previous <= position <= previous + @longest_step {
+    @timeline.show.is_play(result, previous, position)
+  } else {
+    result == @timeline.show.merged_recall(position)
+  }
+
+  if @position is some(previous) and previous <= position <= previous + @longest_step {
+    @timeline.due(previous, position)
+  } else {
+    @timeline.show.merged_recall(position)
+  }
+}
+
+fn Player.move_to(edit self, position: Duration, plan: [Recall]) {
+  proved require every recall in plan { @timeline.show.has_action(recall) }
+
   @position = position
-  for recall in @show.merged_recall(position) { @show.run(recall) }
+  for recall in plan { @timeline.show.run(recall) }
 }
