@@ -6,6 +6,7 @@ pub module
 must only panic explicitly
 
 import runs
+import ./continuity { Busy, is_continuous }
 import ./show as shows { Recall }
 import ./timeline { Timeline }
 
@@ -18,6 +19,7 @@ pub type AlreadyAttached = shows.AlreadyAttached
 pub type CueId = shows.CueId
 pub type ScopeId = shows.ScopeId
 pub type Show = shows.Show
+pub type Step = continuity.Step
 
 // Runs `body`, inside which shows are programmed and played. Actions only last as long as this
 // call, and they use the providers that surround it.
@@ -29,62 +31,77 @@ pub fn session<R: Owned, E>(body: scope fn() -> R fails E) -> R fails E uses tas
 pub unique type Player {
   timeline: Timeline,
   longest_step: Step,
+  busy: Busy? = none,
 
   // The latest position on the timecode, or none before the first.
   pub readonly position: Duration? = none,
 }
-
-pub type Step = Duration where it >= 0s
 
 // Returns a player of the show as it is now. It recalls nothing until it's given a position.
 //
 // `longest_step` is the furthest that the timecode moves between two readings in continuous play.
 // If you call `jump_to` for every jump yourself, pass `forever`.
 pub fn Player.new(take show: Show, longest_step: Step = 500ms) -> Player {
+  claim identical(result.timeline.show, old show) and result.longest_step == longest_step
+  claim result.position is none
+
   Player { timeline: Timeline.new(show), longest_step }
 }
 
 // Takes the next reading of the timecode. In continuous play, it runs the actions of the cues that
 // have been reached since the last one. The first reading is a jump, as is any step backward and a
-// step forward of more than `longest_step`.
-pub fn Player.follow(edit self, position: Duration) uses tasks {
-  spec plan = (old self).plan_for(position)
-  claim @position == position
-  claim before Show.run(_, recall) { plan.get(Show.run.calls.size) == recall }
-  claim Show.run.calls.size == plan.size
+// step forward of more than `longest_step`, unless slow actions explain that step.
+pub fn Player.follow(edit self, position: Duration) uses Clock, tasks {
+  claim @position == position and @has_same_setup_as(old self)
+  claim before Player.carry_out(_, _, plan) {
+    last Clock.monotonic returned now and plan == (old self).plan_for(position, now)
+  }
 
-  @move_to(position, @plan_for(position))
+  claim Player.carry_out.calls.size == 1
+  claim never uses Show.run except [Player.carry_out]
+
+  @carry_out(position, @plan_for(position, Clock.monotonic()))
 }
 
 // Moves to a position, forward or back, and recalls each scope once: to its latest cue at or before
 // that position, or to its starting state if it has none.
-pub fn Player.jump_to(edit self, position: Duration) uses tasks {
-  spec plan = (old @timeline.show).merged_recall(position)
-  claim @position == position
-  claim before Show.run(_, recall) { plan.get(Show.run.calls.size) == recall }
-  claim Show.run.calls.size == plan.size
+pub fn Player.jump_to(edit self, position: Duration) uses Clock, tasks {
+  claim @position == position and @has_same_setup_as(old self)
+  claim before Player.carry_out(_, _, plan) { plan == (old @timeline.show).merged_recall(position) }
+  claim Player.carry_out.calls.size == 1
+  claim never uses Show.run except [Player.carry_out]
 
-  @move_to(position, @timeline.show.merged_recall(position))
+  @carry_out(position, @timeline.show.merged_recall(position))
 }
 
 // Returns what a reading of the timecode calls for.
-fn Player.plan_for(self, position: Duration) -> List<Recall> {
-  claim if @position is some(previous) and previous <= position <= previous + @longest_step {
+fn Player.plan_for(self, position: Duration, now: MonotonicTime) -> List<Recall> {
+  claim if @position is some(previous)
+      and is_continuous(position - previous, @longest_step, @busy, now) {
     @timeline.show.is_play(result, previous, position)
   } else {
     result == @timeline.show.merged_recall(position)
   }
 
-  if @position is some(previous) and previous <= position <= previous + @longest_step {
+  if @position is some(previous) and is_continuous(position - previous, @longest_step, @busy, now) {
     @timeline.due(previous, position)
   } else {
     @timeline.show.merged_recall(position)
   }
 }
 
-fn Player.move_to(edit self, position: Duration, plan: [Recall]) {
+fn Player.carry_out(edit self, position: Duration, plan: [Recall]) {
   proved require every recall in plan { @timeline.show.has_action(recall) }
 
+  claim before Show.run(_, recall) { plan.get(Show.run.calls.size) == recall }
+  claim Show.run.calls.size == plan.size
+
   @position = position
+  started = Clock.monotonic()
   for recall in plan { @timeline.show.run(recall) }
+  @busy = Busy { started, ended: Clock.monotonic() }
+}
+
+spec fn Player.has_same_setup_as(self, other: Player) -> Bool {
+  identical(@timeline, other.timeline) and @longest_step == other.longest_step
 }

@@ -1,0 +1,71 @@
+import runs
+import tasks
+import timecue { Player, Show }
+import ./stage { FakeStage, Stage }
+
+with Stage = FakeStage {}
+
+fn move_lift(state: Str) {
+  _ = tasks.sleep(5s)
+  Stage.set(state)
+}
+
+// The lift takes five seconds to move, and two lighting cues fall while it's rising.
+fn slow_show() -> Show {
+  var show = Show.new()
+  lights = show.add_scope(() => Stage.set("dark"))
+  lift = show.add_scope(() => move_lift("lift down"))
+  show.attach(show.add_cue(10s), lift, () => move_lift("lift up"))
+  show.attach(show.add_cue(11s), lights, () => Stage.set("red"))
+  show.attach(show.add_cue(12s), lights, () => Stage.set("blue"))
+  show
+}
+
+test "slow actions don't turn continuous play into jumps" {
+  timecue.session(() => {
+    var player = Player.new(slow_show())
+    start = Clock.monotonic()
+    while Clock.monotonic() - start < 20s {
+      player.follow(Clock.monotonic() - start)
+      _ = tasks.sleep(40ms)
+    }
+
+    expect Stage.take_log() == ["dark", "lift down", "lift up", "red", "blue"]
+  })
+}
+
+test "a skip that's made during a slow action is still a jump" {
+  timecue.session(() => {
+    var player = Player.new(slow_show())
+    player.follow(10.5s)
+    _ = Stage.take_log()
+    player.follow(each(12s, 14.9s, 16.1s, 60s))
+    expect Stage.take_log() == ["blue", "lift up"]
+  })
+}
+
+test "after a pause, a skip is a jump even if it's as long as the last action took" {
+  timecue.session(() => {
+    var player = Player.new(slow_show())
+    player.follow(10.5s)
+    _ = Stage.take_log()
+    _ = tasks.sleep(1s)
+    player.follow(15.5s)
+    expect Stage.take_log() == ["blue", "lift up"]
+  })
+}
+
+test "an action can leave its slow work running while later cues play" {
+  timecue.session(() => {
+    var show = Show.new()
+    lights = show.add_scope(() => Stage.set("dark"))
+    lift = show.add_scope(() => Stage.set("lift down"))
+    show.attach(show.add_cue(100ms), lift, () => _ = runs.start(() => move_lift("lift up")))
+    show.attach(show.add_cue(200ms), lights, () => Stage.set("red"))
+
+    var player = Player.new(show)
+    for position in [0s, 100ms, 200ms] { player.follow(position) }
+  })
+
+  expect Stage.take_log() == ["dark", "lift down", "red", "lift up"]
+}
