@@ -16,3 +16,4 @@
 ## Other rules
 - Times may be negative, as in a pre-roll.
 - A cue with nothing attached does nothing.
+- Timecode that wraps at midnight goes backward, so that is a jump to the start.

@@ -1,6 +1,6 @@
 // Laws about several calls. This file is only here for its proofs, and users can't import it.
 
-import ./show { Recall, ScopeId }
+import ./smpte { FrameRate, Timecode }
 import ./timeline { Timeline }
 
 // However continuous play is cut into readings, the same actions run in the same order.
@@ -22,5 +22,14 @@ internal proof fn play_ends_where_a_jump_does(timeline: Timeline, from: Duration
   spec history = timeline.show.merged_recall(from) + timeline.due(from, to)
   claim every recall in timeline.show.merged_recall(to) {
     history.last_where(each => each.scope == recall.scope) == recall
+  }
+}
+
+// A later timecode is a later position, so converting never reorders cues or makes two of them tie.
+pub proof fn timecodes_keep_their_order(rate: FrameRate, a: Timecode, b: Timecode) {
+  require (a.hours, a.minutes, a.seconds, a.frames) < (b.hours, b.minutes, b.seconds, b.frames)
+
+  claim if rate.position_of(a) returns earlier and rate.position_of(b) returns later {
+    earlier < later
   }
 }

@@ -1,0 +1,44 @@
+test FrameRate.parse {
+  :fps_25, "00:00:00:00"         => 0s
+  :fps_25, "01:00:10:12"         => 3610.48s
+  :fps_25, "1:0:10:12"           => 3610.48s
+  :fps_24, "00:00:00:01"         => 41_666us
+  :fps_60, "23:59:59:30"         => 86_399.5s
+  :fps_23_976, "01:00:00:00"     => 3603.6s
+  :fps_29_97, "01:00:00:00"      => 3603.6s
+  :fps_29_97_drop, "00:01:00;02" => 60.06s
+  :fps_29_97_drop, "01:00:00;00" => 3599.9964s
+  :fps_59_94_drop, "01;00;00;00" => 3599.9964s
+}
+
+test "text that isn't four numbers is refused" {
+  text = each("", "10", "00:00:10", "00:00:10.5", "0:0:0:0:0", "0::0:0", "0:0:0:-1", "0:0:0:1x")
+  expect FrameRate.fps_25.parse(text) fails :malformed
+}
+
+test "a frame that the rate doesn't have is refused" {
+  text =
+    each("24:00:00;00", "00:60:00;00", "00:00:60;00", "00:00:00;30", "00:01:00;00", "00:09:00;01")
+  expect FrameRate.fps_29_97_drop.parse(text) fails :no_such_frame
+}
+
+test "a huge number is refused" {
+  expect FrameRate.fps_25.parse("9223372036854775807:00:00:00") fails :no_such_frame
+  expect FrameRate.fps_25.parse("18446744073709551615:00:00:00") fails :malformed
+}
+
+test "the frames of the first eleven minutes are evenly spaced, with no gap where some are dropped" {
+  rate = each(FrameRate.all)
+  frame_micros = (if rate.is_ntsc { 1_001_000 } else { 1_000_000 }) / rate.frames
+  var previous: Duration? = none
+  for second in 0..11 * 60 {
+    for frames in 0..60 {
+      timecode = Timecode { hours: 0, minutes: second / 60, seconds: second % 60, frames }
+      position = rate.position_of(timecode) catch _ { continue }
+      if previous is some(before) { expect 0 <= (position - before).micros() - frame_micros <= 1 }
+      previous = position
+    }
+  }
+
+  expect previous is some(last) and last > 659s
+}
