@@ -17,12 +17,15 @@ internal data Recall { scope: ScopeId, cue: CueId? }
 // A cue and a scope that it has an action for.
 internal data Link { cue: CueId, scope: ScopeId }
 
+// Where a link comes in continuous play: its cue's time, its cue's number and its scope's number.
 internal type Place = (Duration, Size, Size)
 
 pub type Show {
   scopes: IdMap<Scope> = IdMap.new(),
   cues: IdMap<Cue> = IdMap.new(),
   actions: ManyToMany<Cue, Scope, Action> = ManyToMany.new(),
+
+  // The same pairs as in `actions`, which can only list them for one cue or one scope at a time.
   internal readonly links: List<Link> = [],
 }
   claim @actions.joins(@cues, @scopes)

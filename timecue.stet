@@ -10,13 +10,11 @@ import ./continuity { Busy, is_continuous }
 import ./show as shows { Recall }
 import ./timeline { Timeline }
 
-pub type Scope = shows.Scope
-
-pub type Cue = shows.Cue
-
 pub type Action = shows.Action
 pub type AlreadyAttached = shows.AlreadyAttached
+pub type Cue = shows.Cue
 pub type CueId = shows.CueId
+pub type Scope = shows.Scope
 pub type ScopeId = shows.ScopeId
 pub type Show = shows.Show
 pub type Step = continuity.Step
