@@ -89,6 +89,17 @@ test "a step of longest_step is play, and a longer one is a jump" {
   })
 }
 
+test "by default, a step of 500 ms is play, and a longer one is a jump" {
+  timecue.session(() => {
+    var player = Player.new(tempest())
+    player.follow(9.5s)
+    player.follow(10s)
+    expect Stage.take_log() == starting_states + ["amber"]
+    player.follow(10.5s + 1us)
+    expect Stage.take_log() == ["amber", "silence", "lift down"]
+  })
+}
+
 test "cues at the same time all run, in the order that they were added" {
   timecue.session(() => {
     var show = Show.new()

@@ -1,3 +1,4 @@
+import clock { Timer }
 import runs
 import tasks
 import timecue { Player, Show }
@@ -5,8 +6,9 @@ import ./stage { FakeStage, Stage }
 
 with Stage = FakeStage {}
 
+// Unlike `tasks.sleep`, a Timer waits for exactly as long as it's asked to.
 fn move_lift(state: Str) {
-  _ = tasks.sleep(5s)
+  _ = Timer.sleep(5s)
   Stage.set(state)
 }
 
@@ -34,12 +36,62 @@ test "slow actions don't turn continuous play into jumps" {
   })
 }
 
+test "after a slow action, a host may pass on every reading that queued up" {
+  timecue.session(() => {
+    var player = Player.new(slow_show())
+    for frame in 0..=20s / 40ms { player.follow(frame * 40ms) }
+    expect Stage.take_log() == ["dark", "lift down", "lift up", "red", "blue"]
+  })
+}
+
+test "the gap that a slow merged recall leaves is play, whichever call made the jump" {
+  timecue.session(() => {
+    var player = Player.new(slow_show())
+    if each(true, false) { player.jump_to(10.5s) } else { player.follow(10.5s) }
+    expect Stage.take_log() == ["dark", "lift up"]
+    player.follow(15.5s)
+    expect Stage.take_log() == ["red", "blue"]
+  })
+}
+
+test "a gap is play if it's within longest_step of the wait, on either side" {
+  timecue.session(() => {
+    var player = Player.new(slow_show())
+    player.follow(10.5s)
+    _ = Stage.take_log()
+    player.follow(each(15s, 16s))
+    expect Stage.take_log() == ["red", "blue"]
+  })
+}
+
+test "a gap is play if it's seen within longest_step of the wait's end" {
+  timecue.session(() => {
+    var player = Player.new(slow_show())
+    player.follow(10.5s)
+    _ = Stage.take_log()
+    _ = Timer.sleep(500ms)
+    player.follow(15.5s)
+    expect Stage.take_log() == ["red", "blue"]
+  })
+}
+
+test "only the next reading gets the allowance, even if it runs nothing" {
+  timecue.session(() => {
+    var player = Player.new(slow_show())
+    player.follow(10.5s)
+    _ = Stage.take_log()
+    player.follow(10.54s)
+    player.follow(15.54s)
+    expect Stage.take_log() == ["blue", "lift up"]
+  })
+}
+
 test "a skip that's made during a slow action is still a jump" {
   timecue.session(() => {
     var player = Player.new(slow_show())
     player.follow(10.5s)
     _ = Stage.take_log()
-    player.follow(each(12s, 14.9s, 16.1s, 60s))
+    player.follow(each(12s, 14.9s, 15s - 1us, 16s + 1us, 16.1s, 60s))
     expect Stage.take_log() == ["blue", "lift up"]
   })
 }
@@ -49,7 +101,7 @@ test "after a pause, a skip is a jump even if it's as long as the last action to
     var player = Player.new(slow_show())
     player.follow(10.5s)
     _ = Stage.take_log()
-    _ = tasks.sleep(1s)
+    _ = Timer.sleep(each(500ms + 1us, 1s))
     player.follow(15.5s)
     expect Stage.take_log() == ["blue", "lift up"]
   })
