@@ -1,5 +1,6 @@
 // Compares the player with a plain model of the spec, on generated shows and moves.
 
+import clock { Timer }
 import timecue { CueId, Player, ScopeId, Show }
 import ./stage { FakeStage, Stage }
 
@@ -9,19 +10,32 @@ with Stage = FakeStage {}
 type Second = Int where -2 <= it <= 8
 type Department = lights | sound | lift
 data ModelCue { at: Second, departments: List<Department> }
-type Move = nudge(Nudge) | read_at(Second) | jump_to(Second)
-type Nudge = Int where -1 <= it <= 3
 
-const longest_step = 2
+// `catch_up` moves as far as the last actions took, give or take its slip. In a `pause`, the host
+// lets time pass and gives no reading.
+type Move = nudge(Nudge) | read_at(Second) | jump_to(Second) | catch_up(Slip) | pause(Wait)
+type Nudge = Int where -1 <= it <= 3
+type Slip = Int where -3 <= it <= 3
+type LongestStep = Int where 0 <= it <= 2
+
+// How many seconds each department's actions take.
+type Waits = [Wait; 3]
+type Wait = Int where 0 <= it <= 4
 
 fn state_name(department: Department, cue: Int?) -> Text {
   "{department} {cue.map(number => "cue {number}") else "start"}"
 }
 
-fn programmed(cues: [ModelCue]) -> Show {
+fn recall(state: Str, wait: Wait) {
+  _ = Timer.sleep(wait * 1s)
+  Stage.set(state)
+}
+
+fn programmed(cues: [ModelCue], waits: Waits) -> Show {
   var show = Show.new(), scopes = List<ScopeId>(), ids = List<CueId>()
   for department in Department.all {
-    scopes.push(show.add_scope(() => Stage.set(state_name(department, none))))
+    wait = waits[Int(department)]
+    scopes.push(show.add_scope(() => recall(state_name(department, none), wait)))
   }
 
   for cue in cues { ids.push(show.add_cue(cue.at * 1s)) }
@@ -29,10 +43,11 @@ fn programmed(cues: [ModelCue]) -> Show {
   // The order of attaching shouldn't matter, so it's the opposite of the cues'.
   for number, cue in reverse cues {
     for department in Set.of(cue.departments).keys() {
+      wait = waits[Int(department)]
       show.attach(
         ids[number],
         scopes[Int(department)],
-        () => Stage.set(state_name(department, number)),
+        () => recall(state_name(department, number), wait),
       )
     }
   }
@@ -65,25 +80,58 @@ fn merged(cues: [ModelCue], position: Int) -> List<Text> {
   })
 }
 
-test "the player agrees with a plain model" (cues: List<ModelCue>, moves: List<Move>) {
+fn time_taken(states: [Text], waits: Waits) -> Int {
+  Department.all.sum(department => {
+    waits[Int(department)] * states.count(state => state.starts_with(department.name))
+  })
+}
+
+fn compare(cues: [ModelCue], moves: [Move], waits: Waits, longest_step: LongestStep) {
   timecue.session(() => {
-    var player = Player.new(programmed(cues), longest_step * 1s), previous: Int? = none
+    var player = Player.new(programmed(cues, waits), longest_step * 1s), previous: Int? = none
+
+    // How long the last reading's actions took, and how long ago they ended.
+    var busy = 0, idle = 0
     for move in moves {
       position = match move {
         :nudge(seconds) => (previous else -3) + seconds
+        :catch_up(slip) => (previous else -3) + busy + slip
         :read_at(second) | :jump_to(second) => second
+        :pause(seconds) => {
+          _ = Timer.sleep(seconds * 1s)
+          idle += seconds
+          continue
+        }
       }
 
       if move is :jump_to(_) { player.jump_to(position * 1s) } else { player.follow(position * 1s) }
-      if previous is some(from)
-          and move is not :jump_to(_)
-          and 0 <= position - from <= longest_step {
-        expect Stage.take_log() == played(cues, from, position)
-      } else {
-        expect Stage.take_log() == merged(cues, position)
+
+      var expected = merged(cues, position)
+      if previous is some(from) and move is not :jump_to(_) and from <= position {
+        is_short = position <= from + longest_step
+        is_caught_up = from + busy - longest_step <= position <= from + busy + longest_step
+        if is_short or (is_caught_up and idle <= longest_step) {
+          expected = played(cues, from, position)
+        }
       }
 
+      expect Stage.take_log() == expected
       previous = position
+      busy = time_taken(expected, waits)
+      idle = 0
     }
   })
+}
+
+test "the player agrees with a plain model" (cues: List<ModelCue>, moves: List<Move>) {
+  compare(cues, moves, [0, 0, 0], longest_step: 2)
+}
+
+test "the player agrees with a plain model when actions are slow" (
+  cues: List<ModelCue>,
+  moves: List<Move>,
+  waits: Waits,
+  longest_step: LongestStep,
+) {
+  compare(cues, moves, waits, longest_step)
 }
