@@ -42,3 +42,52 @@ test "the frames of the first eleven minutes are evenly spaced, with no gap wher
 
   expect previous is some(last) and last > 659s
 }
+
+// These were worked out by hand from each rate's name, and not from the table that they check.
+table landmarks(rate: FrameRate) -> Landmarks {
+  :fps_23_976     => Landmarks { last_frame: 23, second_frame: 41_708us, hour: 3603.6s }
+  :fps_24         => Landmarks { last_frame: 23, second_frame: 41_666us, hour: 3600s }
+  :fps_25         => Landmarks { last_frame: 24, second_frame: 40_000us, hour: 3600s }
+  :fps_29_97      => Landmarks { last_frame: 29, second_frame: 33_366us, hour: 3603.6s }
+  :fps_29_97_drop => Landmarks { last_frame: 29, second_frame: 33_366us, hour: 3599.9964s }
+  :fps_30         => Landmarks { last_frame: 29, second_frame: 33_333us, hour: 3600s }
+  :fps_48         => Landmarks { last_frame: 47, second_frame: 20_833us, hour: 3600s }
+  :fps_50         => Landmarks { last_frame: 49, second_frame: 20_000us, hour: 3600s }
+  :fps_59_94      => Landmarks { last_frame: 59, second_frame: 16_683us, hour: 3603.6s }
+  :fps_59_94_drop => Landmarks { last_frame: 59, second_frame: 16_683us, hour: 3599.9964s }
+  :fps_60         => Landmarks { last_frame: 59, second_frame: 16_666us, hour: 3600s }
+}
+
+// The highest frame number, and the positions of 00:00:00:01 and 01:00:00:00.
+data Landmarks { last_frame: Int, second_frame: Duration, hour: Duration }
+
+test "each rate has the frames and the speed that its name says" {
+  rate = each(FrameRate.all)
+  Landmarks { last_frame, second_frame, hour } = landmarks(rate)
+  expect rate.parse("00:00:00:{last_frame}") succeeds
+  expect rate.parse("00:00:00:{last_frame + 1}") fails :no_such_frame
+  expect rate.parse("00:00:00:01") == second_frame
+  expect rate.parse("01:00:00:00") == hour
+}
+
+// A field that's in range, or a little over it.
+type Hours = Int where 0 <= it <= 25
+type Field = Int where 0 <= it <= 61
+
+test "text is read as the timecode that it spells" (
+  rate: FrameRate,
+  hours: Hours,
+  minutes: Field,
+  seconds: Field,
+  frames: Field,
+  has_semicolon: Bool,
+) {
+  mark = if has_semicolon { ";" } else { ":" }
+  text = "{hours.zero_pad(2)}:{minutes.zero_pad(2)}:{seconds.zero_pad(2)}{mark}{frames.zero_pad(2)}"
+  position = rate.position_of(Timecode { hours, minutes, seconds, frames }) catch _ {
+    expect rate.parse(text) fails :no_such_frame
+    return
+  }
+
+  expect rate.parse(text) == position
+}
