@@ -1,6 +1,7 @@
 // Laws about several calls. This file is only here for its proofs, and users can't import it.
 
 import ./smpte { FrameRate, Timecode }
+import ./smpte_standard { standard_of }
 import ./timeline { Timeline }
 
 // However continuous play is cut into readings, the same actions run in the same order.
@@ -31,5 +32,23 @@ pub proof fn timecodes_keep_their_order(rate: FrameRate, a: Timecode, b: Timecod
 
   claim if rate.position_of(a) returns earlier and rate.position_of(b) returns later {
     earlier < later
+  }
+}
+
+// A rate accepts the timecodes that its standard has, and no others.
+pub proof fn rates_have_their_frames(rate: FrameRate, timecode: Timecode) {
+  claim (rate.position_of(timecode) succeeds) == standard_of(rate).has(timecode)
+}
+
+// The day starts at 0, and each tick of the display is one more frame played. So every frame is at
+// its exact position, with no drift.
+pub proof fn frames_keep_time(rate: FrameRate, shown: Timecode, next: Timecode, count: Int) {
+  spec standard = standard_of(rate)
+
+  require standard.ticks(shown, next)
+
+  claim rate.position_of(Timecode { hours: 0, minutes: 0, seconds: 0, frames: 0 }) == 0s
+  claim if rate.position_of(shown) returns earlier and rate.position_of(next) returns later {
+    if standard.has_played(count, earlier) { standard.has_played(count + 1, later) }
   }
 }
