@@ -20,6 +20,17 @@ internal fn is_continuous(
     busy is some(last) and step - longest_step <= last.ended - last.started
   }
 
+  // A longer step is play just when it's within one step of the wait, and comes within one step of
+  // the wait's end.
+  claim if step > longest_step {
+    result
+      == (busy is some(last)
+        and last.ended - last.started - longest_step
+          <= step
+          <= last.ended - last.started + longest_step
+        and now <= last.ended + longest_step)
+  }
+
   if step < 0s { return false }
   if step <= longest_step { return true }
 

@@ -51,6 +51,7 @@ pub fn Player.new(take show: Show, longest_step: Step = 500ms) -> Player {
 // step forward of more than `longest_step`, unless slow actions explain that step.
 pub fn Player.follow(edit self, position: Duration) uses Clock, tasks {
   claim @position == position and @has_same_setup_as(old self)
+  claim every Player.carry_out(player, _, _) returned _ { @busy == player.busy }
   claim before Player.carry_out(_, _, plan) {
     last Clock.monotonic returned now and plan == (old self).plan_for(position, now)
   }
@@ -65,6 +66,7 @@ pub fn Player.follow(edit self, position: Duration) uses Clock, tasks {
 // that position, or to its starting state if it has none.
 pub fn Player.jump_to(edit self, position: Duration) uses Clock, tasks {
   claim @position == position and @has_same_setup_as(old self)
+  claim every Player.carry_out(player, _, _) returned _ { @busy == player.busy }
   claim before Player.carry_out(_, _, plan) { plan == (old @timeline.show).merged_recall(position) }
   claim Player.carry_out.calls.size == 1
   claim never uses Show.run except [Player.carry_out]
@@ -94,6 +96,11 @@ fn Player.carry_out(edit self, position: Duration, plan: [Recall]) {
   claim before Show.run(_, recall) { plan.get(Show.run.calls.size) == recall }
   claim Show.run.calls.size == plan.size
 
+  // The clock is read before the first action and after the last, even if there are none.
+  claim before Show.run(_, _) { Clock.monotonic called }
+  claim after Show.run(_, _) returned _ { Clock.monotonic called }
+  claim @has_timed_this_call()
+
   @position = position
   started = Clock.monotonic()
   for recall in plan { @timeline.show.run(recall) }
@@ -102,4 +109,12 @@ fn Player.carry_out(edit self, position: Duration, plan: [Recall]) {
 
 spec fn Player.has_same_setup_as(self, other: Player) -> Bool {
   identical(@timeline, other.timeline) and @longest_step == other.longest_step
+}
+
+spec fn Player.has_timed_this_call(self) -> Bool {
+  readings = Clock.monotonic.calls
+  @busy is some(busy)
+    and readings.size >= 2
+    and readings[0].result == busy.started
+    and readings[readings.size - 1].result == busy.ended
 }
