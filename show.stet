@@ -34,6 +34,9 @@ pub type Show {
     every i in 0..j { @links[i] != @links[j] }
   }
 
+  // Programming more of a show never changes what it already has.
+  claim every method { @extends(old self) }
+
 // The cue already has an action for the scope.
 pub data AlreadyAttached {}
 
@@ -51,6 +54,10 @@ pub fn Show.add_scope(edit self, take start: Action) -> ScopeId {
     @has_scope(scope) == (scope == result or (old self).has_scope(scope))
   }
 
+  claim @stores(Recall { scope: result, cue: none }, old start)
+  claim @scopes.ids() == (old @scopes).ids() + [result]
+  claim identical(self, Show { ..old self, scopes: @scopes })
+
   @scopes.add(Scope { start })
 }
 
@@ -60,6 +67,9 @@ pub fn Show.add_cue(edit self, at: Duration) -> CueId {
   claim every cue: CueId {
     if (old self).has_cue(cue) { @has_cue(cue) and @time_of(cue) == (old self).time_of(cue) }
   }
+
+  claim @cues.ids() == (old @cues).ids() + [result]
+  claim identical(self, Show { ..old self, cues: @cues })
 
   @cues.add(Cue { at })
 }
@@ -78,6 +88,9 @@ pub fn Show.attach(edit self, cue: CueId, scope: ScopeId, take action: Action)
     }
   }
 
+  claim if succeeds { @stores(Recall { scope, cue }, old action) }
+  claim identical(@scopes, old @scopes) and identical(@cues, old @cues)
+
   if not @actions.add(cue, scope, action) { fail AlreadyAttached {} }
   @links.push(Link { cue, scope })
 }
@@ -92,7 +105,8 @@ pub fn Show.time_of(self, cue: CueId) -> Duration {
   @cues.at(cue).at
 }
 
-// Returns the recalls that bring every scope to its state at a position, one for each scope.
+// Returns the recalls that bring every scope to its state at a position: one for each scope, in the
+// order that they were added.
 internal fn Show.merged_recall(self, position: Duration) -> List<Recall> {
   claim every scope: ScopeId {
     if @has_scope(scope) {
@@ -104,6 +118,7 @@ internal fn Show.merged_recall(self, position: Duration) -> List<Recall> {
     every i in 0..j { result[i].scope != result[j].scope }
   }
 
+  claim result.map(recall => recall.scope) == @scopes.ids()
   claim every recall in result { @has_action(recall) and @is_state_at(recall, position) }
 
   @scopes.ids().map(scope => Recall { scope, cue: @latest_cue(scope, position) })
@@ -147,16 +162,58 @@ internal fn Show.place_of(self, link: Link) -> Place {
 internal fn Show.run(self, recall: Recall) uses tasks {
   proved require @has_action(recall)
 
+  claim Show.perform.calls.size == 1
+  claim before Show.perform(_, performed, _) { performed == recall }
+
   match recall.cue {
-    some(cue) => @actions.at(cue, recall.scope)()
-    none => @scopes.at(recall.scope).start()
+    some(cue) => @perform(recall, @actions.at(cue, recall.scope))
+    none => @perform(recall, @scopes.at(recall.scope).start)
   }
+}
+
+// A claim can't name a call of an action. So this is the one place that makes such a call, and its
+// callers have to prove that they pass the right one.
+fn Show.perform(self, recall: Recall, action: Action) uses tasks {
+  proved require @stores(recall, action)
+
+  action()
 }
 
 // The claims are written in terms of these definitions.
 
 internal spec fn Show.has_action(self, recall: Recall) -> Bool {
   @has_scope(recall.scope) and if recall.cue is some(cue) { @is_attached(cue, recall.scope) }
+}
+
+// The action is the one that the show has for the recall.
+internal spec fn Show.stores(self, recall: Recall, action: Action) -> Bool {
+  @has_action(recall) and identical(action, @action_of(recall))
+}
+
+spec fn Show.action_of(self, recall: Recall) -> Action? {
+  match recall.cue {
+    some(cue) => @actions.get(cue, recall.scope)
+    none => @scopes.get(recall.scope)?.start
+  }
+}
+
+// The show has every scope, cue and action that the earlier one had, with the same times and order.
+spec fn Show.extends(self, earlier: Show) -> Bool {
+  keeps_scopes = every scope in earlier.scopes.ids() {
+    @has_scope(scope) and @scopes.position_of(scope) == earlier.scopes.position_of(scope)
+  }
+
+  keeps_cues = every cue in earlier.cues.ids() {
+    @has_cue(cue)
+      and @time_of(cue) == earlier.time_of(cue)
+      and @cues.position_of(cue) == earlier.cues.position_of(cue)
+  }
+
+  keeps_actions = every recall: Recall {
+    if earlier.has_action(recall) { identical(@action_of(recall), earlier.action_of(recall)) }
+  }
+
+  keeps_scopes and keeps_cues and keeps_actions
 }
 
 // The recall is of its scope's latest cue at or before the position, or of the starting state if
