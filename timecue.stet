@@ -27,8 +27,8 @@ pub fn session<R: Owned, E>(body: scope fn() -> R fails E) -> R fails E uses tas
 
 // Plays one show. It can't be copied, since each copy would run the same cues.
 pub unique type Player {
-  timeline: Timeline,
-  longest_step: Step,
+  internal readonly timeline: Timeline,
+  internal readonly longest_step: Step,
   busy: Busy? = none,
 
   // The latest position on the timecode, or none before the first.
@@ -95,6 +95,7 @@ fn Player.carry_out(edit self, position: Duration, plan: [Recall]) {
 
   claim before Show.run(_, recall) { plan.get(Show.run.calls.size) == recall }
   claim Show.run.calls.size == plan.size
+  claim every recall: Recall { (Show.run(_, recall) called) == plan.has(recall) }
 
   // The clock is read before the first action and after the last, even if there are none.
   claim before Show.run(_, _) { Clock.monotonic called }
@@ -103,11 +104,16 @@ fn Player.carry_out(edit self, position: Duration, plan: [Recall]) {
 
   @position = position
   started = Clock.monotonic()
-  for recall in plan { @timeline.show.run(recall) }
+  for done, recall in plan {
+    invariant every each: Recall { (Show.run(_, each) called) == plan[..done].has(each) }
+
+    @timeline.show.run(recall)
+  }
+
   @busy = Busy { started, ended: Clock.monotonic() }
 }
 
-spec fn Player.has_same_setup_as(self, other: Player) -> Bool {
+internal spec fn Player.has_same_setup_as(self, other: Player) -> Bool {
   identical(@timeline, other.timeline) and @longest_step == other.longest_step
 }
 

@@ -1,0 +1,67 @@
+// Laws about a whole run of readings. Each gives them to a real player, and claims what it recalls,
+// whatever the clock says. This file is only here for its proofs, and users can't import it.
+
+import ./continuity { is_continuous }
+import ./show { Recall, Show }
+import ./timecue { Player }
+
+// In continuous play, each cue's action for each scope runs exactly once, and in order. Nothing
+// else runs, so if the player got to `from` by a jump, the cues that it skipped stay skipped.
+internal fn play_runs_each_cue_once(edit player: Player, from: Duration, readings: [Duration])
+    uses Clock, tasks {
+  require player.position == from
+
+  spec show = old player.timeline.show
+  spec positions = [from] + readings
+
+  claim if not has_jumped() { has_played(show, from, positions[readings.size]) }
+  claim before Show.run(_, recall) { has_jumped() or is_next(show, recall) }
+
+  // Short steps are always continuous. Longer ones may be too, by `is_continuous`'s claims.
+  claim if are_short_steps(positions, old player.longest_step) { not has_jumped() }
+
+  var previous = from
+  for done, reading in readings {
+    invariant player.has_same_setup_as(old player)
+    invariant player.position == previous and previous == positions[done]
+    invariant if not has_jumped() { from <= previous and has_played(show, from, previous) }
+    invariant if are_short_steps(positions, player.longest_step) { not has_jumped() }
+
+    read_once(edit player, previous, reading)
+    previous = reading
+  }
+}
+
+// The same law, for one reading.
+fn read_once(edit player: Player, from: Duration, to: Duration) uses Clock, tasks {
+  proved require player.position == from
+
+  spec show = old player.timeline.show
+
+  claim player.position == to and player.has_same_setup_as(old player)
+  claim if not has_jumped() { from <= to and has_played(show, from, to) }
+  claim if 0s <= to - from <= player.longest_step { not has_jumped() }
+  claim before Show.run(_, recall) {
+    has_jumped() or (show.is_due(recall, from, to) and is_next(show, recall))
+  }
+
+  player.follow(to)
+}
+
+spec fn has_jumped() -> Bool { is_continuous returned false }
+
+// The recalls that have run are those of the cues after `from`, and at or before `to`.
+spec fn has_played(show: Show, from: Duration, to: Duration) -> Bool {
+  every recall: Recall {
+    (Show.run(_, recall) called) == show.is_due(recall, from, to)
+  }
+}
+
+// The recall belongs strictly after all those that have run, so it isn't one of them.
+spec fn is_next(show: Show, recall: Recall) -> Bool {
+  every Show.run(_, earlier) returned _ { show.runs_before(earlier, recall) }
+}
+
+spec fn are_short_steps(positions: [Duration], longest_step: Duration) -> Bool {
+  every i in 1..positions.size { 0s <= positions[i] - positions[i - 1] <= longest_step }
+}
