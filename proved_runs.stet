@@ -3,7 +3,14 @@
 
 import ./continuity { is_continuous }
 import ./show { Recall, Show }
-import ./timecue { Player }
+import ./timecue { Player, Step }
+
+// One of the two ways to move a player.
+internal data Move { position: Duration, is_jump_to: Bool }
+
+fn make(edit player: Player, move: Move) {
+  if move.is_jump_to { player.jump_to(move.position) } else { player.follow(move.position) }
+}
 
 // In continuous play, each cue's action for each scope runs exactly once, and in order. Nothing
 // else runs, so if the player got to `from` by a jump, the cues that it skipped stay skipped.
@@ -46,6 +53,30 @@ fn read_once(edit player: Player, from: Duration, to: Duration) uses Clock, task
   }
 
   player.follow(to)
+}
+
+// Once a player has passed a point, by a jump or by play, no cue up to there runs separately unless
+// the timecode goes back before it. That holds through any further jumps, forward or back.
+internal fn skipped_cues_stay_skipped(edit player: Player, passed: Duration, moves: [Move])
+    uses Clock, tasks {
+  require player.position is some(start) and passed <= start
+  require moves.all(move => passed <= move.position)
+
+  spec show = old player.timeline.show
+
+  claim before Player.carry_out(_, position, plan) {
+    plan == show.merged_recall(position)
+      or every recall in plan { show.is_due(recall, passed, position) }
+  }
+
+  claim never uses Show.run except [Player.carry_out]
+
+  for move in moves {
+    invariant player.has_same_setup_as(old player)
+    invariant player.position is some(previous) and passed <= previous
+
+    make(edit player, move)
+  }
 }
 
 spec fn has_jumped() -> Bool { is_continuous returned false }
