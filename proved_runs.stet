@@ -2,7 +2,7 @@
 // whatever the clock says. This file is only here for its proofs, and users can't import it.
 
 import ./continuity { is_continuous }
-import ./show { Recall, Show }
+import ./show { CueId, Recall, ScopeId, Show }
 import ./timecue { Player, Step }
 
 // One of the two ways to move a player.
@@ -79,6 +79,48 @@ internal fn skipped_cues_stay_skipped(edit player: Player, passed: Duration, mov
   }
 }
 
+// However a new player is moved about, it leaves each scope in the state for where it ends up.
+internal fn stage_matches_the_position(
+  take show: Show,
+  longest_step: Step,
+  moves: [Move],
+  scope: ScopeId,
+) uses Clock, tasks {
+  require show.has_scope(scope)
+
+  claim if moves.last() is some(move) { is_left_at(old show, scope, move.position) }
+
+  var player = Player.new(show, longest_step)
+  for done, move in moves {
+    invariant identical(player.timeline.show, old show)
+    invariant player.position == moves[..done].last()?.position
+    invariant if player.position is some(position) { is_left_at(old show, scope, position) }
+
+    move_once(edit player, move, scope)
+  }
+}
+
+// The same law, for one move. If it leaves the scope alone, then it played past none of its cues.
+fn move_once(edit player: Player, move: Move, scope: ScopeId) {
+  proved require player.timeline.show.has_scope(scope)
+
+  spec show = old player.timeline.show
+
+  claim player.position == move.position and player.has_same_setup_as(old player)
+  claim if Show.perform(_, scope, _, _) called {
+    is_left_at(show, scope, move.position)
+  } else {
+    old player.position is some(from)
+      and from <= move.position
+      and every cue: CueId { not show.is_due(Recall { scope, cue }, from, move.position) }
+  }
+
+  make(edit player, move)
+}
+
+// The claims are written in terms of these definitions.
+
+// The player has taken some reading for a jump.
 spec fn has_jumped() -> Bool { is_continuous returned false }
 
 // The recalls that have run are those of the cues after `from`, and at or before `to`.
@@ -95,4 +137,10 @@ spec fn is_next(show: Show, recall: Recall) -> Bool {
 
 spec fn are_short_steps(positions: [Duration], longest_step: Duration) -> Bool {
   every i in 1..positions.size { 0s <= positions[i] - positions[i - 1] <= longest_step }
+}
+
+// The last action that the scope has had is that of its state at the position.
+spec fn is_left_at(show: Show, scope: ScopeId, position: Duration) -> Bool {
+  last Show.perform(_, scope, cue, _) returned _
+    and show.is_state_at(Recall { scope, cue }, position)
 }

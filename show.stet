@@ -163,18 +163,18 @@ internal fn Show.run(self, recall: Recall) uses tasks {
   proved require @has_action(recall)
 
   claim Show.perform.calls.size == 1
-  claim before Show.perform(_, performed, _) { performed == recall }
+  claim before Show.perform(_, scope, cue, _) { Recall { scope, cue } == recall }
 
   match recall.cue {
-    some(cue) => @perform(recall, @actions.at(cue, recall.scope))
-    none => @perform(recall, @scopes.at(recall.scope).start)
+    some(cue) => @perform(recall.scope, cue, @actions.at(cue, recall.scope))
+    none => @perform(recall.scope, none, @scopes.at(recall.scope).start)
   }
 }
 
 // A claim can't name a call of an action. So this is the one place that makes such a call, and its
 // callers have to prove that they pass the right one.
-fn Show.perform(self, recall: Recall, action: Action) uses tasks {
-  proved require @stores(recall, action)
+fn Show.perform(self, scope: ScopeId, cue: CueId?, action: Action) uses tasks {
+  proved require @stores(Recall { scope, cue }, action)
 
   action()
 }

@@ -83,6 +83,13 @@ fn Player.plan_for(self, position: Duration, now: MonotonicTime) -> List<Recall>
     result == @timeline.show.merged_recall(position)
   }
 
+  // Either way, the last recall of a scope is of its state at the new position.
+  claim every scope: ScopeId {
+    if result.last_where(recall => recall.scope == scope) is some(latest) {
+      @timeline.show.is_state_at(latest, position)
+    }
+  }
+
   if @position is some(previous) and is_continuous(position - previous, @longest_step, @busy, now) {
     @timeline.due(previous, position)
   } else {
@@ -95,7 +102,17 @@ fn Player.carry_out(edit self, position: Duration, plan: [Recall]) {
 
   claim before Show.run(_, recall) { plan.get(Show.run.calls.size) == recall }
   claim Show.run.calls.size == plan.size
+
+  // What follows from those, in the forms that the laws in proved_runs.stet need.
   claim every recall: Recall { (Show.run(_, recall) called) == plan.has(recall) }
+  claim before Show.run(_, _) {
+    every Show.run(_, earlier) returned _ { plan[..Show.run.calls.size].has(earlier) }
+  }
+
+  claim leaves_each_scope_by(plan)
+
+  // Whether this is a jump has already been decided.
+  claim is_continuous never called
 
   // The clock is read before the first action and after the last, even if there are none.
   claim before Show.run(_, _) { Clock.monotonic called }
@@ -106,6 +123,7 @@ fn Player.carry_out(edit self, position: Duration, plan: [Recall]) {
   started = Clock.monotonic()
   for done, recall in plan {
     invariant every each: Recall { (Show.run(_, each) called) == plan[..done].has(each) }
+    invariant leaves_each_scope_by(plan[..done])
 
     @timeline.show.run(recall)
   }
@@ -123,4 +141,14 @@ spec fn Player.has_timed_this_call(self) -> Bool {
     and readings.size >= 2
     and readings[0].result == busy.started
     and readings[readings.size - 1].result == busy.ended
+}
+
+// The last action that each scope has had is its last one in the list.
+spec fn leaves_each_scope_by(recalls: [Recall]) -> Bool {
+  every scope: ScopeId {
+    match recalls.last_where(recall => recall.scope == scope) {
+      some(recall) => last Show.perform(_, scope, cue, _) returned _ and cue == recall.cue
+      none => Show.perform(_, scope, _, _) never called
+    }
+  }
 }
