@@ -58,6 +58,7 @@ pub fn Player.follow(edit self, position: Duration) uses Clock, tasks {
 
   claim Player.carry_out.calls.size == 1
   claim never uses Show.run except [Player.carry_out]
+  claim before Show.run(_, recall) { not is_early(old @timeline.show, recall, position) }
 
   @carry_out(position, @plan_for(position, Clock.monotonic()))
 }
@@ -70,6 +71,7 @@ pub fn Player.jump_to(edit self, position: Duration) uses Clock, tasks {
   claim before Player.carry_out(_, _, plan) { plan == (old @timeline.show).merged_recall(position) }
   claim Player.carry_out.calls.size == 1
   claim never uses Show.run except [Player.carry_out]
+  claim before Show.run(_, recall) { not is_early(old @timeline.show, recall, position) }
 
   @carry_out(position, @timeline.show.merged_recall(position))
 }
@@ -135,6 +137,12 @@ internal spec fn Player.has_same_setup_as(self, other: Player) -> Bool {
   identical(@timeline, other.timeline) and @longest_step == other.longest_step
 }
 
+// The recall is of a cue that the timecode hasn't reached.
+spec fn is_early(show: Show, recall: Recall, position: Duration) -> Bool {
+  recall.cue is some(cue) and not (show.has_cue(cue) and show.time_of(cue) <= position)
+}
+
+// The next reading's allowance runs from this call's first reading of the clock to its last.
 spec fn Player.has_timed_this_call(self) -> Bool {
   readings = Clock.monotonic.calls
   @busy is some(busy)
