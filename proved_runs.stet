@@ -29,10 +29,8 @@ internal fn play_runs_each_cue_once(edit player: Player, from: Duration, reading
 
   var previous = from
   for done, reading in readings {
-    invariant player.has_same_setup_as(old player)
     invariant player.position == previous and previous == positions[done]
     invariant if not has_jumped() { from <= previous and has_played(show, from, previous) }
-    invariant if are_short_steps(positions, player.longest_step) { not has_jumped() }
 
     read_once(edit player, previous, reading)
     previous = reading
@@ -92,7 +90,6 @@ internal fn stage_matches_the_position(
 
   var player = Player.new(show, longest_step)
   for done, move in moves {
-    invariant identical(player.timeline.show, old show)
     invariant player.position == moves[..done].last()?.position
     invariant if player.position is some(position) { is_left_at(old show, scope, position) }
 

@@ -124,6 +124,7 @@ fn Player.carry_out(edit self, position: Duration, plan: [Recall]) {
   @position = position
   started = Clock.monotonic()
   for done, recall in plan {
+    // The recalls that have run are the part of the plan that's done.
     invariant every each: Recall { (Show.run(_, each) called) == plan[..done].has(each) }
     invariant leaves_each_scope_by(plan[..done])
 
