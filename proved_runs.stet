@@ -51,6 +51,11 @@ fn read_once(edit player: Player, from: Duration, to: Duration) uses Clock, task
   }
 
   player.follow(to)
+
+  // What ran is the plan that was carried out, and in play that's what was due.
+  prove last Player.carry_out(_, _, plan) returned _
+    and (every recall: Recall { (Show.run(_, recall) called) == plan.has(recall) })
+    and if not has_jumped() { show.is_play(plan, from, to) }
 }
 
 // Once a player has passed a point, by a jump or by play, no cue up to there runs separately unless
