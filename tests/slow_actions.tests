@@ -121,3 +121,18 @@ test "an action can leave its slow work running while later cues play" {
 
   expect Stage.take_log() == ["dark", "lift down", "red", "lift up"]
 }
+
+// Working out a large show's merged recall takes real time, but none in a test. So the clock's
+// first answer is set back, as if a second had gone by between that and the first action.
+test "the time that the player takes to work out a recall counts toward the wait" {
+  timecue.session(() => {
+    var player = Player.new(slow_show())
+    start = Clock.monotonic()
+    _ = Timer.sleep(1s)
+    Clock.monotonic.answer_next(start)
+    player.follow(10.5s)
+    expect Stage.take_log() == ["dark", "lift up"]
+    player.follow(16.5s)
+    expect Stage.take_log() == ["red", "blue"]
+  })
+}
