@@ -59,6 +59,9 @@ pub fn Player.follow(edit self, position: Duration) uses Clock, tasks {
   claim Player.carry_out.calls.size == 1
   claim never uses Show.run except [Player.carry_out]
   claim before Show.run(_, recall) { not is_early(old @timeline.show, recall, position) }
+  claim @has_timed_this_call()
+  claim before Show.merged_recall { Clock.monotonic called }
+  claim before Timeline.due { Clock.monotonic called }
 
   @carry_out(position, @plan_for(position, Clock.monotonic()))
 }
@@ -72,6 +75,8 @@ pub fn Player.jump_to(edit self, position: Duration) uses Clock, tasks {
   claim Player.carry_out.calls.size == 1
   claim never uses Show.run except [Player.carry_out]
   claim before Show.run(_, recall) { not is_early(old @timeline.show, recall, position) }
+  claim @has_timed_this_call()
+  claim before Show.merged_recall { Clock.monotonic called }
 
   @carry_out(position, @timeline.show.merged_recall(position))
 }
