@@ -2,7 +2,7 @@
 
 pub type Step = Duration where it >= 0s
 
-// When the player last ran actions. Its host couldn't give it readings during that time.
+// When the player's last call began and ended. Its host couldn't give it readings in between.
 internal data Busy { started: MonotonicTime, ended: MonotonicTime }
 
 // Whether the timecode got from one reading to the next by playing.
@@ -15,7 +15,7 @@ internal fn is_continuous(
   claim if step < 0s { not result }
   claim if 0s <= step <= longest_step { result }
 
-  // A skip is never played through, unless it's no longer than the actions took, plus one step.
+  // A skip is never played through, unless it's no longer than the last call took, plus one step.
   claim if result and step > longest_step {
     busy is some(last) and step - longest_step <= last.ended - last.started
   }

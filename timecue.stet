@@ -51,7 +51,6 @@ pub fn Player.new(take show: Show, longest_step: Step = 500ms) -> Player {
 // step forward of more than `longest_step`, unless slow actions explain that step.
 pub fn Player.follow(edit self, position: Duration) uses Clock, tasks {
   claim @position == position and @has_same_setup_as(old self)
-  claim every Player.carry_out(player, _, _) returned _ { @busy == player.busy }
   claim before Player.carry_out(_, _, plan) {
     last Clock.monotonic returned now and plan == (old self).plan_for(position, now)
   }
@@ -63,14 +62,14 @@ pub fn Player.follow(edit self, position: Duration) uses Clock, tasks {
   claim before Show.merged_recall { Clock.monotonic called }
   claim before Timeline.due { Clock.monotonic called }
 
-  @carry_out(position, @plan_for(position, Clock.monotonic()))
+  started = Clock.monotonic()
+  @carry_out(position, @plan_for(position, started), started)
 }
 
 // Moves to a position, forward or back, and recalls each scope once: to its latest cue at or before
 // that position, or to its starting state if it has none.
 pub fn Player.jump_to(edit self, position: Duration) uses Clock, tasks {
   claim @position == position and @has_same_setup_as(old self)
-  claim every Player.carry_out(player, _, _) returned _ { @busy == player.busy }
   claim before Player.carry_out(_, _, plan) { plan == (old @timeline.show).merged_recall(position) }
   claim Player.carry_out.calls.size == 1
   claim never uses Show.run except [Player.carry_out]
@@ -78,7 +77,8 @@ pub fn Player.jump_to(edit self, position: Duration) uses Clock, tasks {
   claim @has_timed_this_call()
   claim before Show.merged_recall { Clock.monotonic called }
 
-  @carry_out(position, @timeline.show.merged_recall(position))
+  started = Clock.monotonic()
+  @carry_out(position, @timeline.show.merged_recall(position), started)
 }
 
 // Returns what a reading of the timecode calls for.
@@ -88,6 +88,11 @@ fn Player.plan_for(self, position: Duration, now: MonotonicTime) -> List<Recall>
     @timeline.show.is_play(result, previous, position)
   } else {
     result == @timeline.show.merged_recall(position)
+  }
+
+  // The laws in proved_runs.stet tell a jump by the answer that `is_continuous` gave.
+  claim if @position is some(previous) {
+    (is_continuous returned false) != is_continuous(position - previous, @longest_step, @busy, now)
   }
 
   // Either way, the last recall of a scope is of its state at the new position.
@@ -104,7 +109,8 @@ fn Player.plan_for(self, position: Duration, now: MonotonicTime) -> List<Recall>
   }
 }
 
-fn Player.carry_out(edit self, position: Duration, plan: [Recall]) {
+// `started` is from before the plan was worked out, since the host waits for that too.
+fn Player.carry_out(edit self, position: Duration, plan: [Recall], started: MonotonicTime) {
   proved require every recall in plan { @timeline.show.has_action(recall) }
 
   claim before Show.run(_, recall) { plan.get(Show.run.calls.size) == recall }
@@ -121,13 +127,11 @@ fn Player.carry_out(edit self, position: Duration, plan: [Recall]) {
   // Whether this is a jump has already been decided.
   claim is_continuous never called
 
-  // The clock is read before the first action and after the last, even if there are none.
-  claim before Show.run(_, _) { Clock.monotonic called }
+  // The wait ends after the last action, even if there are none.
   claim after Show.run(_, _) returned _ { Clock.monotonic called }
-  claim @has_timed_this_call()
+  claim last Clock.monotonic returned ended and @busy == Busy { started, ended }
 
   @position = position
-  started = Clock.monotonic()
   for done, recall in plan {
     // The recalls that have run are the part of the plan that's done.
     invariant every each: Recall { (Show.run(_, each) called) == plan[..done].has(each) }
