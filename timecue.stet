@@ -39,7 +39,7 @@ pub unique type Player {
 //
 // `longest_step` is the furthest that the timecode moves between two readings in continuous play.
 // If you call `jump_to` for every jump yourself, pass `forever`.
-pub fn Player.new(take show: Show, longest_step: Step = 500ms) -> Player {
+pub fn Player.new(take show: Show, longest_step: Step = 500ms) -> Player uses nothing {
   claim identical(result.timeline.show, old show) and result.longest_step == longest_step
   claim result.position is none
 
@@ -57,6 +57,7 @@ pub fn Player.follow(edit self, position: Duration) uses Clock, tasks {
 
   claim Player.carry_out.calls.size == 1
   claim never uses Show.run except [Player.carry_out]
+  claim never uses Show.perform except [Show.run]
   claim before Show.run(_, recall) { not is_early(old @timeline.show, recall, position) }
   claim @has_timed_this_call()
   claim before Show.merged_recall { Clock.monotonic called }
@@ -73,6 +74,7 @@ pub fn Player.jump_to(edit self, position: Duration) uses Clock, tasks {
   claim before Player.carry_out(_, _, plan) { plan == (old @timeline.show).merged_recall(position) }
   claim Player.carry_out.calls.size == 1
   claim never uses Show.run except [Player.carry_out]
+  claim never uses Show.perform except [Show.run]
   claim before Show.run(_, recall) { not is_early(old @timeline.show, recall, position) }
   claim @has_timed_this_call()
   claim before Show.merged_recall { Clock.monotonic called }
