@@ -136,3 +136,50 @@ test "the time that the player takes to work out a recall counts toward the wait
     expect Stage.take_log() == ["red", "blue"]
   })
 }
+
+// Plays 30 s from the start, at a percentage of normal speed. Readings wait in a queue of 32, which
+// loses its oldest or its newest when it's full. Like a real host's, it fills during a slow action.
+fn play_through_queue(edit player: Player, speed: Int, loses_oldest: Bool) {
+  start = Clock.monotonic()
+  var queue = Deque<Duration>(), next_frame = 0s
+  while Clock.monotonic() - start < 30s {
+    while next_frame <= (Clock.monotonic() - start) * speed / 100 {
+      queue.push_back(next_frame)
+      if queue.size > 32 {
+        _ = if loses_oldest { queue.pop_front() } else { queue.pop_back() }
+      }
+
+      next_frame += 40ms
+    }
+
+    if queue.pop_front() is some(position) {
+      player.follow(position)
+    } else {
+      _ = Timer.sleep(40ms)
+    }
+  }
+}
+
+test "with a longest_step of forever, a host may lose readings at any speed" {
+  timecue.session(() => {
+    var player = Player.new(slow_show(), longest_step: forever)
+    play_through_queue(edit player, speed: each(85, 100, 115), loses_oldest: each(true, false))
+    expect Stage.take_log() == ["dark", "lift down", "lift up", "red", "blue"]
+  })
+}
+
+test "players in tasks of their own don't take each other's slow actions for jumps" {
+  timecue.session(() => {
+    start = Clock.monotonic()
+    tasks.each_index(2, f: _ => {
+      var player = Player.new(slow_show())
+      while Clock.monotonic() - start < 20s {
+        player.follow(Clock.monotonic() - start)
+        _ = Timer.sleep(40ms)
+      }
+    })
+  })
+
+  states: List<Text> = ["dark", "lift down", "lift up", "red", "blue"]
+  expect Stage.take_log().sorted() == (states + states).sorted()
+}
