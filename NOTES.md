@@ -1,9 +1,13 @@
 # Notes
 
 ## Open questions about the spec
+- **After a slow action, should any step forward that fits in the wait be play?** Here only the very next reading gets an allowance, and only if its step matches the wait. So steady play is taken for a jump if the host's queue overflows, if the speed is off, if play starts or stops during the wait, or if two players share a loop. Cues are then merged, and if the merged recall is slow too, every scope can be recalled again without end. The alternative is to count any step up to the time that the player is behind as play. That would cover lost readings, slow play, starts and stops, but an operator's short skip during a wait would run its skipped cues. The readings alone can't tell the two apart.
 - **Does a skipped cue run after a rewind?** The spec says that it "never runs separately afterward", and also that continuous play runs every cue. Here it runs again once the timecode has gone back before it and plays through it. Otherwise skipping a scene once would silence it for the rest of the rehearsal.
-- **What tells a jump from play?** The spec doesn't say. Here any step backward is a jump, however small, and so is a step forward of more than the player's `longest_step`. So a source that jitters backward has to be smoothed by the host, and a long dropout is a jump. The exception is a step that matches how long the player's last call took, which is play. An operator's skip of just that length, at just that moment, can't be told from it. If playback stops partway through a slow action, the shorter step looks like a skip, so the cues in it are merged.
+- **What tells a jump from play?** The spec doesn't say. Here any step backward is a jump, however small, and so is a step forward of more than the player's `longest_step`. So a source that jitters backward has to be smoothed by the host, or a cue runs twice, and a long dropout is a jump. The exception is a step that matches how long the player's last call took, which is play. So if the next reading is an operator's skip of that length, such as one made during the wait with playback stopped, it's played through.
 - **What happens at the first reading?** Here it's a jump, since nothing is known about the stage yet. So the cues at or before it are merged, even one that's exactly on it.
+- **Should a jump stop a move that an action left running?** Here it doesn't, so the move can end after the jump's recall and leave its scope in the wrong state. The alternative is for the package to run each scope's moves, and stop the last one at each recall.
+- **Can a show run past midnight?** Here timecode that wraps goes backward, so it's a jump to the start, and each scope with no cue by then returns to its starting state. The alternative is to count a short step across midnight as play. A host can do that by adding 24 hours to later cues and readings.
+- **Should drop-frame text be refused at a rate that doesn't drop?** Here only the rate decides, so "01:00:00;00" at `fps_29_97` is 3.6 s later than at `fps_29_97_drop`, with no warning. Refusing the semicolon would catch a wrong rate, but also a source that writes one at every rate.
 
 ## Rules that must always hold
 1. After any jump, each scope is recalled once, to its latest cue at or before the new position, or to its starting state if it has none.
@@ -14,7 +18,5 @@
 6. The stage ends up the same at a position, whether it was played to or jumped to.
 
 ## Other rules
-- Only the very next reading gets the allowance for slow actions. So a host that passes on some of its queued readings, and then skips to the newest, makes a jump.
 - Times may be negative, as in a pre-roll.
 - A cue with nothing attached does nothing.
-- Timecode that wraps at midnight goes backward, so that is a jump to the start.
