@@ -63,6 +63,10 @@ pub fn Player.follow(edit self, position: Duration) uses Clock, tasks {
   claim before Show.merged_recall { Clock.monotonic called }
   claim before Timeline.due { Clock.monotonic called }
 
+  // What ran is the plan, in the form that the laws in proved_runs.stet need.
+  claim last Player.carry_out(_, _, plan) returned _
+    and every recall: Recall { (Show.run(_, recall) called) == plan.has(recall) }
+
   started = Clock.monotonic()
   @carry_out(position, @plan_for(position, started), started)
 }
