@@ -20,7 +20,38 @@ fn slow_show() -> Show {
   show.attach(show.add_cue(10s), lift, () => move_lift("lift up"))
   show.attach(show.add_cue(11s), lights, () => Stage.set("red"))
   show.attach(show.add_cue(12s), lights, () => Stage.set("blue"))
+  show.attach(show.add_cue(17s), lights, () => Stage.set("green"))
   show
+}
+
+const whole_show: List<Text> = ["dark", "lift down", "lift up", "red", "blue", "green"]
+
+// Returns a player that has just played to 10 s, and waited five seconds there for the lift.
+fn after_the_lift() -> Player {
+  var player = Player.new(slow_show())
+  player.jump_to(9.96s)
+  _ = Timer.sleep(1s)
+  player.follow(10s)
+  expect Stage.take_log() == ["dark", "lift down", "lift up"]
+  player
+}
+
+test "the cues in a wait run late, whether play was slow, fast or stopped during it" {
+  timecue.session(() => {
+    var player = after_the_lift()
+    player.follow(each(14.25s, 15.75s, 12s))
+    expect Stage.take_log() == ["red", "blue"]
+  })
+}
+
+test "a stale reading doesn't make a jump of the gap after it" {
+  timecue.session(() => {
+    var player = after_the_lift()
+    player.follow(10.04s)
+    expect Stage.take_log().is_empty()
+    player.follow(15s)
+    expect Stage.take_log() == ["red", "blue"]
+  })
 }
 
 test "slow actions don't turn continuous play into jumps" {
@@ -32,7 +63,7 @@ test "slow actions don't turn continuous play into jumps" {
       _ = tasks.sleep(40ms)
     }
 
-    expect Stage.take_log() == ["dark", "lift down", "lift up", "red", "blue"]
+    expect Stage.take_log() == whole_show
   })
 }
 
@@ -40,7 +71,7 @@ test "after a slow action, a host may pass on every reading that queued up" {
   timecue.session(() => {
     var player = Player.new(slow_show())
     for frame in 0..=20s / 40ms { player.follow(frame * 40ms) }
-    expect Stage.take_log() == ["dark", "lift down", "lift up", "red", "blue"]
+    expect Stage.take_log() == whole_show
   })
 }
 
@@ -91,8 +122,9 @@ test "a skip that's made during a slow action is still a jump" {
     var player = Player.new(slow_show())
     player.follow(10.5s)
     _ = Stage.take_log()
-    player.follow(each(12s, 14.9s, 15s - 1us, 16s + 1us, 16.1s, 60s))
-    expect Stage.take_log() == ["blue", "lift up"]
+    position = each(12s, 14.9s, 15s - 1us, 16s + 1us, 16.1s, 60s)
+    player.follow(position)
+    expect Stage.take_log() == [if position < 17s { "blue" } else { "green" }, "lift up"]
   })
 }
 
@@ -137,13 +169,13 @@ test "the time that the player takes to work out a recall counts toward the wait
   })
 }
 
-// Plays 30 s from the start, at a percentage of normal speed. Readings wait in a queue of 32, which
+// Plays from 0 s to 30 s, at a percentage of normal speed. Readings wait in a queue of 32, which
 // loses its oldest or its newest when it's full. Like a real host's, it fills during a slow action.
 fn play_through_queue(edit player: Player, speed: Int, loses_oldest: Bool) {
   start = Clock.monotonic()
   var queue = Deque<Duration>(), next_frame = 0s
-  while Clock.monotonic() - start < 30s {
-    while next_frame <= (Clock.monotonic() - start) * speed / 100 {
+  while next_frame <= 30s or not queue.is_empty() {
+    while next_frame <= min((Clock.monotonic() - start) * speed / 100, 30s) {
       queue.push_back(next_frame)
       if queue.size > 32 {
         _ = if loses_oldest { queue.pop_front() } else { queue.pop_back() }
@@ -160,11 +192,19 @@ fn play_through_queue(edit player: Player, speed: Int, loses_oldest: Bool) {
   }
 }
 
+test "a full queue may lose readings, at up to 125% speed" {
+  timecue.session(() => {
+    var player = Player.new(slow_show())
+    play_through_queue(edit player, speed: each(85, 100, 125), loses_oldest: each(true, false))
+    expect Stage.take_log() == whole_show
+  })
+}
+
 test "with a longest_step of forever, a host may lose readings at any speed" {
   timecue.session(() => {
     var player = Player.new(slow_show(), longest_step: forever)
     play_through_queue(edit player, speed: each(85, 100, 115), loses_oldest: each(true, false))
-    expect Stage.take_log() == ["dark", "lift down", "lift up", "red", "blue"]
+    expect Stage.take_log() == whole_show
   })
 }
 
@@ -180,6 +220,5 @@ test "players in tasks of their own don't take each other's slow actions for jum
     })
   })
 
-  states: List<Text> = ["dark", "lift down", "lift up", "red", "blue"]
-  expect Stage.take_log().sorted() == (states + states).sorted()
+  expect Stage.take_log().sorted() == (whole_show + whole_show).sorted()
 }
