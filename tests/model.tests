@@ -135,3 +135,41 @@ test "the player agrees with a plain model when actions are slow" (
 ) {
   compare(cues, moves, waits, longest_step)
 }
+
+// A stretch of playback at a percentage of normal speed, where 0 is stopped. If it's lossy, the
+// host loses each of its readings that arrives while an action is running.
+data Stretch { readings: ReadingCount, speed: Speed, is_lossy: Bool }
+type ReadingCount = Int where 1 <= it <= 150
+type Speed = Int where 0 <= it <= 125
+
+// This knows nothing of how the player tells play from a jump. Nobody jumps, so no cue may be lost.
+test "steady play runs each cue once and in order, whatever is slow or lost" (
+  cues: List<ModelCue>,
+  waits: Waits,
+  stretches: List<Stretch>,
+) {
+  // At 125% speed, a reading every 400 ms is a step of exactly the default `longest_step`.
+  interval = each(40ms, 400ms)
+  timecue.session(() => {
+    var player = Player.new(programmed(cues, waits))
+    var position = -3s, arrival = Clock.monotonic(), last_given = position
+    player.follow(position)
+    for stretch in stretches {
+      for _ in 0..stretch.readings {
+        arrival += interval
+        position += interval * stretch.speed / 100
+        if arrival >= Clock.monotonic() {
+          _ = Timer.sleep(arrival - Clock.monotonic())
+        } else if stretch.is_lossy {
+          continue
+        }
+
+        player.follow(position)
+        last_given = position
+      }
+    }
+
+    last_second = last_given.round_down(1s).seconds()
+    expect Stage.take_log() == merged(cues, -3) + played(cues, -3, last_second)
+  })
+}
