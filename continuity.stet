@@ -2,41 +2,35 @@
 
 pub type Step = Duration where it >= 0s
 
-// When the player's last call began and ended. Its host couldn't give it readings in between.
-internal data Busy { started: MonotonicTime, ended: MonotonicTime }
+// The timecode runs on while actions keep the host waiting. If that gap were a jump, a slow action
+// would lose the cues after it, and a slow merged recall would set off another without end. So a
+// step may be longer by `amount`. `since` is when the last call that ran an action ended.
+internal data Allowance { amount: Step, since: MonotonicTime }
+
+// What there is of the allowance for a call that begins at `now`. It lapses if the host was idle,
+// or an operator's later skip could be taken for the gap.
+internal fn Allowance.at(self, now: MonotonicTime, longest_step: Step) -> Step {
+  claim result == if now <= @since + longest_step { @amount } else { 0s }
+
+  if now - @since > longest_step { 0s } else { @amount }
+}
+
+// What a call that ran an action adds to the allowance. The extra quarter is for fast play.
+internal fn allowance_for(time_taken: Duration) -> Step {
+  // A Duration stops at 2^60 microseconds.
+  claim if time_taken >= 0s { result.micros() == min(time_taken.micros() * 5 / 4, 1 << 60) }
+
+  // A host may provide its own Clock. If that goes back, it mustn't make jumps of short steps.
+  if time_taken < 0s { return 0s }
+  time_taken + time_taken / 4
+}
 
 // Whether the timecode got from one reading to the next by playing.
-internal fn is_continuous(
-  step: Duration,
-  longest_step: Step,
-  busy: Busy?,
-  now: MonotonicTime,
-) -> Bool {
+internal fn is_continuous(step: Duration, longest_step: Step, allowance: Step) -> Bool {
   claim if step < 0s { not result }
-  claim if 0s <= step <= longest_step { result }
-
-  // A skip is never played through, unless it's no longer than the last call took, plus one step.
-  claim if result and step > longest_step {
-    busy is some(last) and step - longest_step <= last.ended - last.started
+  claim if step >= 0s {
+    result == (step.micros() <= longest_step.micros() + allowance.micros())
   }
 
-  // A longer step is play just when it's within one step of the wait, and comes within one step of
-  // the wait's end.
-  claim if step > longest_step {
-    result
-      == (busy is some(last)
-        and last.ended - last.started - longest_step
-          <= step
-          <= last.ended - last.started + longest_step
-        and now <= last.ended + longest_step)
-  }
-
-  if step < 0s { return false }
-  if step <= longest_step { return true }
-
-  // The timecode runs on while actions wait. If that gap were a jump, a slow action would lose the
-  // cues after it, and a slow merged recall would set off another without end. But the gap has to
-  // match the wait, and be seen promptly, or an operator's skip could be taken for it.
-  last = busy else return false
-  (step - (last.ended - last.started)).abs() <= longest_step and now - last.ended <= longest_step
+  0s <= step <= longest_step + allowance
 }

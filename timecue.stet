@@ -6,7 +6,7 @@ pub module
 must only panic explicitly
 
 import runs
-import ./continuity { Busy, is_continuous }
+import ./continuity { Allowance, allowance_for, is_continuous }
 import ./show as shows { Recall }
 import ./timeline { Timeline }
 
@@ -29,7 +29,7 @@ pub fn session<R: Owned, E>(body: scope fn() -> R fails E) -> R fails E uses tas
 pub unique type Player {
   internal readonly timeline: Timeline,
   internal readonly longest_step: Step,
-  busy: Busy? = none,
+  internal readonly allowance: Allowance,
 
   // The latest position on the timecode, or none before the first.
   pub readonly position: Duration? = none,
@@ -41,25 +41,28 @@ pub unique type Player {
 // If you call `jump_to` for every jump yourself, pass `forever`.
 pub fn Player.new(take show: Show, longest_step: Step = 500ms) -> Player uses nothing {
   claim identical(result.timeline.show, old show) and result.longest_step == longest_step
-  claim result.position is none
+  claim result.position is none and result.allowance.amount == 0s
 
-  Player { timeline: Timeline.new(show), longest_step }
+  allowance = Allowance { amount: 0s, since: MonotonicTime.distant_past() }
+  Player { timeline: Timeline.new(show), longest_step, allowance }
 }
 
 // Takes the next reading of the timecode. In continuous play, it runs the actions of the cues that
 // have been reached since the last one. The first reading is a jump, as is any step backward and a
-// step forward of more than `longest_step`, unless slow actions explain that step.
+// step forward of more than `longest_step` plus the allowance for slow actions (see README.md).
 pub fn Player.follow(edit self, position: Duration) uses Clock, tasks {
   claim @position == position and @has_same_setup_as(old self)
   claim before Player.carry_out(_, _, plan) {
-    last Clock.monotonic returned now and plan == (old self).plan_for(position, now)
+    last Clock.monotonic returned now and plan == (old self).plan_for(position, now).0
   }
 
   claim Player.carry_out.calls.size == 1
   claim never uses Show.run except [Player.carry_out]
   claim never uses Show.perform except [Show.run]
   claim before Show.run(_, recall) { not is_early(old @timeline.show, recall, position) }
-  claim @has_timed_this_call()
+  claim first_clock_reading() is some(now)
+    and @has_allowance_after(old self, (old self).plan_for(position, now).1)
+
   claim before Show.merged_recall { Clock.monotonic called }
   claim before Timeline.due { Clock.monotonic called }
 
@@ -68,7 +71,8 @@ pub fn Player.follow(edit self, position: Duration) uses Clock, tasks {
     and every recall: Recall { (Show.run(_, recall) called) == plan.has(recall) }
 
   started = Clock.monotonic()
-  @carry_out(position, @plan_for(position, started), started)
+  (plan, unused) = @plan_for(position, started)
+  @carry_out(position, plan, started, unused)
 }
 
 // Moves to a position, forward or back, and recalls each scope once: to its latest cue at or before
@@ -80,43 +84,53 @@ pub fn Player.jump_to(edit self, position: Duration) uses Clock, tasks {
   claim never uses Show.run except [Player.carry_out]
   claim never uses Show.perform except [Show.run]
   claim before Show.run(_, recall) { not is_early(old @timeline.show, recall, position) }
-  claim @has_timed_this_call()
+  claim @has_allowance_after(old self, unused: 0s)
   claim before Show.merged_recall { Clock.monotonic called }
 
   started = Clock.monotonic()
-  @carry_out(position, @timeline.show.merged_recall(position), started)
+  @carry_out(position, @timeline.show.merged_recall(position), started, unused: 0s)
 }
 
-// Returns what a reading of the timecode calls for.
-fn Player.plan_for(self, position: Duration, now: MonotonicTime) -> List<Recall> {
+// Returns what a reading of the timecode calls for, and how much of the allowance it leaves unused.
+fn Player.plan_for(self, position: Duration, now: MonotonicTime) -> (List<Recall>, Step) {
+  spec available = @allowance.at(now, @longest_step)
+
   claim if @position is some(previous)
-      and is_continuous(position - previous, @longest_step, @busy, now) {
-    @timeline.show.is_play(result, previous, position)
+      and is_continuous(position - previous, @longest_step, available) {
+    @timeline.show.is_play(result.0, previous, position)
+      and result.1 == available - min(position - previous, available)
   } else {
-    result == @timeline.show.merged_recall(position)
+    result.0 == @timeline.show.merged_recall(position) and result.1 == 0s
   }
 
   // The laws in proved_runs.stet tell a jump by the answer that `is_continuous` gave.
   claim if @position is some(previous) {
-    (is_continuous returned false) != is_continuous(position - previous, @longest_step, @busy, now)
+    (is_continuous returned false) != is_continuous(position - previous, @longest_step, available)
   }
 
   // Either way, the last recall of a scope is of its state at the new position.
   claim every scope: ScopeId {
-    if result.last_where(recall => recall.scope == scope) is some(latest) {
+    if result.0.last_where(recall => recall.scope == scope) is some(latest) {
       @timeline.show.is_state_at(latest, position)
     }
   }
 
-  if @position is some(previous) and is_continuous(position - previous, @longest_step, @busy, now) {
-    @timeline.due(previous, position)
+  allowance = @allowance.at(now, @longest_step)
+  if @position is some(previous) and is_continuous(position - previous, @longest_step, allowance) {
+    (@timeline.due(previous, position), max(allowance - (position - previous), 0s))
   } else {
-    @timeline.show.merged_recall(position)
+    (@timeline.show.merged_recall(position), 0s)
   }
 }
 
 // `started` is from before the plan was worked out, since the host waits for that too.
-fn Player.carry_out(edit self, position: Duration, plan: [Recall], started: MonotonicTime) {
+fn Player.carry_out(
+  edit self,
+  position: Duration,
+  plan: [Recall],
+  started: MonotonicTime,
+  unused: Step,
+) {
   proved require every recall in plan { @timeline.show.has_action(recall) }
 
   claim before Show.run(_, recall) { plan.get(Show.run.calls.size) == recall }
@@ -135,7 +149,6 @@ fn Player.carry_out(edit self, position: Duration, plan: [Recall], started: Mono
 
   // The wait ends after the last action, even if there are none.
   claim after Show.run(_, _) returned _ { Clock.monotonic called }
-  claim last Clock.monotonic returned ended and @busy == Busy { started, ended }
 
   @position = position
   for done, recall in plan {
@@ -146,7 +159,12 @@ fn Player.carry_out(edit self, position: Duration, plan: [Recall], started: Mono
     @timeline.show.run(recall)
   }
 
-  @busy = Busy { started, ended: Clock.monotonic() }
+  ended = Clock.monotonic()
+  if plan.is_empty() {
+    @allowance.amount = unused
+  } else {
+    @allowance = Allowance { amount: unused + allowance_for(ended - started), since: ended }
+  }
 }
 
 internal spec fn Player.has_same_setup_as(self, other: Player) -> Bool {
@@ -158,13 +176,20 @@ spec fn is_early(show: Show, recall: Recall, position: Duration) -> Bool {
   recall.cue is some(cue) and not (show.has_cue(cue) and show.time_of(cue) <= position)
 }
 
-// The next reading's allowance runs from this call's first reading of the clock to its last.
-spec fn Player.has_timed_this_call(self) -> Bool {
-  readings = Clock.monotonic.calls
-  @busy is some(busy)
-    and readings.size >= 2
-    and readings[0].result == busy.started
-    and readings[readings.size - 1].result == busy.ended
+internal spec fn first_clock_reading() -> MonotonicTime? { Clock.monotonic.calls.first()?.result }
+
+// Only a call that runs an action adds to the allowance that it leaves unused, or keeps it alive.
+// It's timed from its first reading of the clock to its last.
+spec fn Player.has_allowance_after(self, earlier: Player, unused: Step) -> Bool {
+  Clock.monotonic.calls.size >= 2
+    and first_clock_reading() is some(started)
+    and last Clock.monotonic returned ended
+    and @allowance
+      == if Show.run called {
+        Allowance { amount: unused + allowance_for(ended - started), since: ended }
+      } else {
+        Allowance { amount: unused, since: earlier.allowance.since }
+      }
 }
 
 // The last action that each scope has had is its last one in the list.

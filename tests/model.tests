@@ -11,8 +11,8 @@ type Second = Int where -2 <= it <= 8
 type Department = lights | sound | lift
 data ModelCue { at: Second, departments: List<Department> }
 
-// `catch_up` moves as far as the last actions took, give or take its slip. In a `pause`, the host
-// lets time pass and gives no reading.
+// `catch_up` moves as far as the allowance, give or take its slip. In a `pause`, the host lets time
+// pass and gives no reading.
 type Move = nudge(Nudge) | read_at(Second) | jump_to(Second) | catch_up(Slip) | pause(Wait)
 type Nudge = Int where -1 <= it <= 3
 type Slip = Int where -3 <= it <= 3
@@ -90,16 +90,17 @@ fn compare(cues: [ModelCue], moves: [Move], waits: Waits, longest_step: LongestS
   timecue.session(() => {
     var player = Player.new(programmed(cues, waits), longest_step * 1s), previous: Int? = none
 
-    // How long the last reading's actions took, and how long ago they ended.
-    var busy = 0, idle = 0
+    // `idle` is how long ago the last action ended.
+    var allowance = 0s, idle = 0
     for move in moves {
       position = match move {
         :nudge(seconds) => (previous else -3) + seconds
-        :catch_up(slip) => (previous else -3) + busy + slip
+        :catch_up(slip) => (previous else -3) + allowance.seconds() + slip
         :read_at(second) | :jump_to(second) => second
         :pause(seconds) => {
           _ = Timer.sleep(seconds * 1s)
           idle += seconds
+          if idle > longest_step { allowance = 0s }
           continue
         }
       }
@@ -107,18 +108,22 @@ fn compare(cues: [ModelCue], moves: [Move], waits: Waits, longest_step: LongestS
       if move is :jump_to(_) { player.jump_to(position * 1s) } else { player.follow(position * 1s) }
 
       var expected = merged(cues, position)
-      if previous is some(from) and move is not :jump_to(_) and from <= position {
-        is_short = position <= from + longest_step
-        is_caught_up = from + busy - longest_step <= position <= from + busy + longest_step
-        if is_short or (is_caught_up and idle <= longest_step) {
-          expected = played(cues, from, position)
-        }
+      if previous is some(from)
+          and move is not :jump_to(_)
+          and from <= position
+          and (position - from - longest_step) * 1s <= allowance {
+        expected = played(cues, from, position)
+        allowance = max(allowance - (position - from) * 1s, 0s)
+      } else {
+        allowance = 0s
       }
 
       expect Stage.take_log() == expected
       previous = position
-      busy = time_taken(expected, waits)
-      idle = 0
+      if not expected.is_empty() {
+        allowance += time_taken(expected, waits) * 1.25s
+        idle = 0
+      }
     }
   })
 }

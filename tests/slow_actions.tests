@@ -85,56 +85,87 @@ test "the gap that a slow merged recall leaves is play, whichever call made the 
   })
 }
 
-test "a gap is play if it's within longest_step of the wait, on either side" {
+test "a step of longest_step plus the allowance is play, and a longer one is a jump" {
+  (position, expected) = each((16.75s, "red, blue"), (16.75s + 1us, "blue, lift up"))
   timecue.session(() => {
-    var player = Player.new(slow_show())
-    player.follow(10.5s)
-    _ = Stage.take_log()
-    player.follow(each(15s, 16s))
-    expect Stage.take_log() == ["red", "blue"]
-  })
-}
-
-test "a gap is play if it's seen within longest_step of the wait's end" {
-  timecue.session(() => {
-    var player = Player.new(slow_show())
-    player.follow(10.5s)
-    _ = Stage.take_log()
-    _ = Timer.sleep(500ms)
-    player.follow(15.5s)
-    expect Stage.take_log() == ["red", "blue"]
-  })
-}
-
-test "only the next reading gets the allowance, even if it runs nothing" {
-  timecue.session(() => {
-    var player = Player.new(slow_show())
-    player.follow(10.5s)
-    _ = Stage.take_log()
-    player.follow(10.54s)
-    player.follow(15.54s)
-    expect Stage.take_log() == ["blue", "lift up"]
-  })
-}
-
-test "a skip that's made during a slow action is still a jump" {
-  timecue.session(() => {
-    var player = Player.new(slow_show())
-    player.follow(10.5s)
-    _ = Stage.take_log()
-    position = each(12s, 14.9s, 15s - 1us, 16s + 1us, 16.1s, 60s)
+    var player = after_the_lift()
     player.follow(position)
-    expect Stage.take_log() == [if position < 17s { "blue" } else { "green" }, "lift up"]
+    expect Stage.take_log().join(", ") == expected
   })
 }
 
-test "after a pause, a skip is a jump even if it's as long as the last action took" {
+test "each step of play uses up its own length of the allowance" {
+  (position, expected) =
+    each((16.75s, ""), (16.75s + 1us, "blue, lift up"), (17s, "green, lift up"))
+  timecue.session(() => {
+    var player = after_the_lift()
+    player.follow(15s)
+    expect Stage.take_log() == ["red", "blue"]
+    player.follow(position)
+    expect Stage.take_log().join(", ") == expected
+  })
+}
+
+test "the allowance lapses longest_step after the last action, whatever readings come between" {
+  (extra_pause, expected) = each((0s, "red, blue"), (1us, "blue, lift up"))
+  timecue.session(() => {
+    var player = after_the_lift()
+    _ = Timer.sleep(300ms)
+    player.follow(10s)
+    expect Stage.take_log().is_empty()
+
+    // In a test, a Timer only waits for whole milliseconds.
+    Clock.monotonic.answer_next(Clock.monotonic() + 200ms + extra_pause)
+    _ = Timer.sleep(200ms + extra_pause)
+    player.follow(15s)
+    expect Stage.take_log().join(", ") == expected
+  })
+}
+
+test "a jump clears the allowance before it adds its own time" {
+  (position, expected) = each((17.25s, "red, blue, green"), (17.25s + 1us, "green, lift up"))
+  timecue.session(() => {
+    var player = after_the_lift()
+    if each(true, false) {
+      player.jump_to(10.5s)
+    } else {
+      player.follow(30s)
+      _ = Stage.take_log()
+      player.follow(10.5s)
+    }
+
+    expect Stage.take_log() == ["dark", "lift up"]
+    player.follow(position)
+    expect Stage.take_log().join(", ") == expected
+  })
+}
+
+// The first jump leaves 6.25 s, the step uses up 40 ms of it, and the lift adds another 6.25 s.
+test "in play, a slow action adds to what's left of the allowance" {
+  (position, expected) = each((22.96s, "red, blue, green"), (22.96s + 1us, "green, lift up"))
   timecue.session(() => {
     var player = Player.new(slow_show())
-    player.follow(10.5s)
-    _ = Stage.take_log()
-    _ = Timer.sleep(each(500ms + 1us, 1s))
-    player.follow(15.5s)
+    player.jump_to(9.96s)
+    player.follow(10s)
+    expect Stage.take_log() == ["dark", "lift down", "lift up"]
+    player.follow(position)
+    expect Stage.take_log().join(", ") == expected
+  })
+}
+
+test "a skip that's made during a slow action is still a jump if it goes back or far ahead" {
+  (position, expected) = each((10s - 1us, "dark, lift down"), (60s, "green, lift up"))
+  timecue.session(() => {
+    var player = after_the_lift()
+    player.follow(position)
+    expect Stage.take_log().join(", ") == expected
+  })
+}
+
+test "a skip that fits in the allowance is a jump if the host reports it" {
+  timecue.session(() => {
+    var player = after_the_lift()
+    player.jump_to(12s)
     expect Stage.take_log() == ["blue", "lift up"]
   })
 }
@@ -155,17 +186,17 @@ test "an action can leave its slow work running while later cues play" {
 }
 
 // Working out a large show's merged recall takes real time, but none in a test. So the clock's
-// first answer is set back, as if a second had gone by between that and the first action.
+// first answer is set back, as if some had gone by between that and the first action. The call then
+// takes 6.000007 s, and a quarter of that rounds down to 1.500001 s.
 test "the time that the player takes to work out a recall counts toward the wait" {
+  (position, expected) = each((18.5s + 8us, "red, blue, green"), (18.5s + 9us, "green, lift up"))
   timecue.session(() => {
     var player = Player.new(slow_show())
-    start = Clock.monotonic()
-    _ = Timer.sleep(1s)
-    Clock.monotonic.answer_next(start)
+    Clock.monotonic.answer_next(Clock.monotonic() - 1s - 7us)
     player.follow(10.5s)
     expect Stage.take_log() == ["dark", "lift up"]
-    player.follow(16.5s)
-    expect Stage.take_log() == ["red", "blue"]
+    player.follow(position)
+    expect Stage.take_log().join(", ") == expected
   })
 }
 
@@ -203,7 +234,7 @@ test "a full queue may lose readings, at up to 125% speed" {
 test "with a longest_step of forever, a host may lose readings at any speed" {
   timecue.session(() => {
     var player = Player.new(slow_show(), longest_step: forever)
-    play_through_queue(edit player, speed: each(85, 100, 115), loses_oldest: each(true, false))
+    play_through_queue(edit player, speed: each(85, 100, 115, 200), loses_oldest: each(true, false))
     expect Stage.take_log() == whole_show
   })
 }
