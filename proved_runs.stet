@@ -3,7 +3,7 @@
 
 import ./continuity { is_continuous }
 import ./show { CueId, Recall, ScopeId, Show }
-import ./timecue { Player, Step }
+import ./timecue { Player, Step, first_clock_reading }
 
 // One of the two ways to move a player.
 internal data Move { position: Duration, is_jump_to: Bool }
@@ -56,6 +56,31 @@ fn read_once(edit player: Player, from: Duration, to: Duration) uses Clock, task
   prove last Player.carry_out(_, _, plan) returned _
     and (every recall: Recall { (Show.run(_, recall) called) == plan.has(recall) })
     and if not has_jumped() { show.is_play(plan, from, to) }
+}
+
+// A player that's ready for wherever the timecode has really got to takes the next reading for
+// play, whichever were lost before it. It's then ready for wherever the timecode gets to while that
+// reading's actions run, so the law applies again to the reading after.
+internal fn steady_play_goes_on(edit player: Player, timecode: Duration, reading: Duration)
+    uses Clock, tasks {
+  proved require is_ready_for(player, timecode)
+  require player.position is some(from) and from <= reading <= timecode + player.longest_step
+
+  // A host that's behind has to carry on at once.
+  spec deadline = old player.allowance.since + old player.longest_step
+  claim first_clock_reading() is some(now)
+    and if now <= deadline or old player.position == timecode {
+      not has_jumped() and has_kept_up(player, max(timecode, reading))
+    }
+
+  player.follow(reading)
+}
+
+// Where that law starts: a player is ready for the play that goes on during any move's actions.
+internal fn steady_play_starts(edit player: Player, move: Move) uses Clock, tasks {
+  claim has_kept_up(player, move.position)
+
+  make(edit player, move)
 }
 
 // Once a player has passed a point, by a jump or by play, no cue up to there runs separately unless
@@ -139,6 +164,25 @@ spec fn is_next(show: Show, recall: Recall) -> Bool {
 
 spec fn are_short_steps(positions: [Duration], longest_step: Duration) -> Bool {
   every i in 1..positions.size { 0s <= positions[i] - positions[i - 1] <= longest_step }
+}
+
+// The player's allowance covers the gap from its position to the timecode's.
+spec fn is_ready_for(player: Player, timecode: Duration) -> Bool {
+  player.position is some(position)
+    and timecode.micros() <= position.micros() + player.allowance.amount.micros()
+}
+
+// The player is ready for wherever the timecode gets to from `from`, at up to 125% speed, in a call
+// that runs actions. That leaves out gaps of more than `forever`, which is 31 years.
+spec fn has_kept_up(player: Player, from: Duration) -> Bool {
+  first_clock_reading() is some(started)
+    and last Clock.monotonic returned ended
+    and player.position is some(position)
+    and every timecode: Duration {
+      wait = if Show.run called { (ended - started).micros() } else { 0 }
+      is_in_reach = (timecode.micros() - from.micros()) * 100 <= wait * 125
+      if is_in_reach and timecode - position <= forever { is_ready_for(player, timecode) }
+    }
 }
 
 // The last action that the scope has had is that of its state at the position.
