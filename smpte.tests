@@ -22,6 +22,11 @@ test "a frame that the rate doesn't have is refused" {
   expect FrameRate.fps_29_97_drop.parse(text) fails :no_such_frame
 }
 
+test "drop-frame text is refused at a rate that doesn't drop" {
+  rate = each(FrameRate.fps_29_97, :fps_25, :fps_30)
+  expect rate.parse(each("01:00:00;00", "01;00:00:00")) fails
+}
+
 test "a huge number is refused" {
   expect FrameRate.fps_25.parse("9223372036854775807:00:00:00") fails :no_such_frame
   expect FrameRate.fps_25.parse("18446744073709551615:00:00:00") fails :malformed
