@@ -40,6 +40,11 @@ pub proof fn rates_have_their_frames(rate: FrameRate, timecode: Timecode) {
   claim (rate.position_of(timecode) succeeds) == standard_of(rate).has(timecode)
 }
 
+// Text with the drop-frame mark anywhere in it only has a position at a rate that drops frames.
+pub proof fn drop_frame_text_needs_its_rate(rate: FrameRate, text: Str) {
+  claim if text.has(';') and rate.parse(text) succeeds { standard_of(rate).skips_to > 0 }
+}
+
 // The day starts at 0, and each tick of the display is one more frame played. So every frame is at
 // its exact position, with no drift.
 pub proof fn frames_keep_time(rate: FrameRate, shown: Timecode, next: Timecode, count: Int) {
