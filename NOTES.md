@@ -6,7 +6,6 @@
 - **What happens at the first reading?** Here it's a jump, since nothing is known about the stage yet. So the cues at or before it are merged, even one that's exactly on it.
 - **Should a jump stop a move that an action left running?** Here it doesn't, so the move can end after the jump's recall and leave its scope in the wrong state. The alternative is for the package to run each scope's moves, and stop the last one at each recall.
 - **Can a show run past midnight?** Here timecode that wraps goes backward, so it's a jump to the start, and each scope with no cue by then returns to its starting state. The alternative is to count a short step across midnight as play. A host can do that by adding 24 hours to later cues and readings.
-- **Should drop-frame text be refused at a rate that doesn't drop?** Here only the rate decides, so "01:00:00;00" at `fps_29_97` is 3.6 s later than at `fps_29_97_drop`, with no warning. Refusing the semicolon would catch a wrong rate, but also a source that writes one at every rate.
 
 ## Rules that must always hold
 1. After any jump, each scope is recalled once, to its latest cue at or before the new position, or to its starting state if it has none.
@@ -17,6 +16,7 @@
 6. The stage ends up the same at a position, whether it was played to or jumped to.
 7. In steady play at up to 125% speed, every cue's recall runs exactly once and in order, however slow the actions are, and whichever readings are lost while they run, so long as the host then carries on at once.
 8. A step longer than `longest_step` plus the allowance is always a jump, and its skipped cues don't run separately.
+9. Text that's marked as drop-frame is never given a position at a rate that doesn't drop.
 
 ## Other rules
 - Times may be negative, as in a pre-roll.

@@ -22,13 +22,14 @@ pub table FrameRate | frames: Int | is_ntsc: Bool | dropped: Int {
 
 pub data Timecode { hours: Int, minutes: Int, seconds: Int, frames: Int }
 
-pub type BadTimecode = malformed | no_such_frame
+pub type BadTimecode = malformed | no_such_frame | drop_frame_at_wrong_rate
 
 BadTimecode is Shown {
   fn text(self) -> Text {
     match self {
       :malformed => "a timecode is written as HH:MM:SS:FF"
       :no_such_frame => "no frame has that timecode at this frame rate"
+      :drop_frame_at_wrong_rate => "the timecode is drop-frame, and this frame rate isn't"
     }
   }
 }
@@ -45,16 +46,20 @@ pub fn FrameRate.position_of(self, timecode: Timecode) -> Duration fails BadTime
   played * micros_per_second / @frames * 1us
 }
 
-// Like `position_of`, for text such as "01:00:10:12". A semicolon will do for any colon, as
-// drop-frame timecode is often written, but only the rate decides whether frames are dropped.
+// Like `position_of`, for text such as "01:00:10:12". A semicolon in place of any colon marks the
+// text as drop-frame. A drop-frame rate takes either, and any other rate refuses the semicolon.
 pub fn FrameRate.parse(self, text: Str) -> Duration fails BadTimecode {
   [hours, minutes, seconds, frames] = text.split_in(ascii_set(":;")).list() else fail :malformed
-  @position_of(Timecode {
+  timecode = Timecode {
     hours: number(hours),
     minutes: number(minutes),
     seconds: number(seconds),
     frames: number(frames),
-  })
+  }
+
+  // At the wrong rate, the position would be 3.6 s out in each hour.
+  if @dropped == 0 and text.has(';') { fail :drop_frame_at_wrong_rate }
+  @position_of(timecode)
 }
 
 fn number(digits: Str) -> Int { digits.parse_digits(10) else fail BadTimecode.malformed }

@@ -8,6 +8,7 @@ test FrameRate.parse {
   :fps_29_97, "01:00:00:00"      => 3603.6s
   :fps_29_97_drop, "00:01:00;02" => 60.06s
   :fps_29_97_drop, "01:00:00;00" => 3599.9964s
+  :fps_29_97_drop, "01:00:00:00" => 3599.9964s
   :fps_59_94_drop, "01;00;00;00" => 3599.9964s
 }
 
@@ -24,8 +25,16 @@ test "a frame that the rate doesn't have is refused" {
 
 test "drop-frame text is refused at a rate that doesn't drop" {
   rate = each(FrameRate.fps_29_97, :fps_25, :fps_30)
-  expect rate.parse(each("01:00:00;00", "01;00:00:00")) fails
+  expect rate.parse(each("01:00:00;00", "01;00:00:00")) fails :drop_frame_at_wrong_rate
 }
+
+test "the wrong rate is reported before a missing frame, but malformed text stays malformed" {
+  expect FrameRate.fps_25.parse("01:00:00;25") fails :drop_frame_at_wrong_rate
+  expect FrameRate.fps_25.parse(each("01:00;00", "01:00:00;xx", "01:00:00:00;")) fails :malformed
+}
+
+expect "{BadTimecode.drop_frame_at_wrong_rate}"
+  == "the timecode is drop-frame, and this frame rate isn't"
 
 test "a huge number is refused" {
   expect FrameRate.fps_25.parse("9223372036854775807:00:00:00") fails :no_such_frame
@@ -85,10 +94,18 @@ test "text is read as the timecode that it spells" (
   minutes: Field,
   seconds: Field,
   frames: Field,
-  has_semicolon: Bool,
+  semicolons: [Bool; 3],
 ) {
-  mark = if has_semicolon { ";" } else { ":" }
-  text = "{hours.zero_pad(2)}:{minutes.zero_pad(2)}:{seconds.zero_pad(2)}{mark}{frames.zero_pad(2)}"
+  var text = hours.zero_pad(2)
+  for index, field in [minutes, seconds, frames] {
+    text.add("{if semicolons[index] { ";" } else { ":" }}{field.zero_pad(2)}")
+  }
+
+  if semicolons.has(true) and rate is not (:fps_29_97_drop | :fps_59_94_drop) {
+    expect rate.parse(text) fails :drop_frame_at_wrong_rate
+    return
+  }
+
   position = rate.position_of(Timecode { hours, minutes, seconds, frames }) catch _ {
     expect rate.parse(text) fails :no_such_frame
     return
