@@ -1,11 +1,7 @@
 # Notes
 
 ## Open questions about the spec
-- **Does a skipped cue run after a rewind?** The spec says that it "never runs separately afterward", and also that continuous play runs every cue. Here it runs again once the timecode has gone back before it and plays through it. Otherwise skipping a scene once would silence it for the rest of the rehearsal.
-- **What tells a jump from play?** The spec doesn't say. Here any step backward is a jump, however small, and so is a step forward of more than the player's `longest_step` plus its allowance. So a source that jitters backward has to be smoothed by the host, or a cue runs twice, and a long dropout is a jump.
-- **What happens at the first reading?** Here it's a jump, since nothing is known about the stage yet. So the cues at or before it are merged, even one that's exactly on it.
-- **Should a jump stop a move that an action left running?** Here it doesn't, so the move can end after the jump's recall and leave its scope in the wrong state. The alternative is for the package to run each scope's moves, and stop the last one at each recall.
-- **Can a show run past midnight?** Here timecode that wraps goes backward, so it's a jump to the start, and each scope with no cue by then returns to its starting state. The alternative is to count a short step across midnight as play. A host can do that by adding 24 hours to later cues and readings.
+- **Has a host carried on "at once" if its source has no reading for it yet?** Here it hasn't, since the allowance lapses after `longest_step` whatever the reason. That matters only if readings were lost during a slow action, and the source then sends none for longer than `longest_step`: one reading a frame at under 8% speed (25 fps, 500 ms), or a source that's silent while it's stopped. The gap is then a jump. Keeping the allowance for longer would play through later skips too.
 
 ## Rules that must always hold
 1. After any jump, each scope is recalled once, to its latest cue at or before the new position, or to its starting state if it has none.
