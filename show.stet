@@ -1,12 +1,13 @@
 // A show as it's programmed: its scopes, its cues, and the action that each cue has for a scope.
 
 import idmap { Id, IdMap, ManyToMany }
+import ./moves { Moves }
 
 // Puts one scope into one state. It has to set all of that state, and not adjust what's there,
 // because a jump runs it without the actions that come before it.
 pub type Action = later fn()
 
-pub type Scope { start: Action }
+pub type Scope { start: Action, is_moving: Bool }
 pub type Cue { at: Duration }
 pub type ScopeId = Id<Scope>
 pub type CueId = Id<Cue>
@@ -49,16 +50,17 @@ pub fn Show.new() -> Show { Show {} }
 
 // Adds a scope, such as the lights. `start` recalls the state that it has before any of its cues.
 pub fn Show.add_scope(edit self, take start: Action) -> ScopeId {
-  claim not (old self).has_scope(result)
-  claim every scope: ScopeId {
-    @has_scope(scope) == (scope == result or (old self).has_scope(scope))
-  }
+  claim @has_added_scope(old self, result, old start) and not @is_moving(result)
 
-  claim @stores(Recall { scope: result, cue: none }, old start)
-  claim @scopes.ids() == (old @scopes).ids() + [result]
-  claim identical(self, Show { ..old self, scopes: @scopes })
+  @scopes.add(Scope { start, is_moving: false })
+}
 
-  @scopes.add(Scope { start })
+// Adds a scope whose actions, `start` included, are moves. A move runs beside later cues from its
+// first wait, and is told to stop when it's replaced (see README.md).
+pub fn Show.add_moving_scope(edit self, take start: Action) -> ScopeId {
+  claim @has_added_scope(old self, result, old start) and @is_moving(result)
+
+  @scopes.add(Scope { start, is_moving: true })
 }
 
 // Adds a cue at a position on the timecode. Cues can be added in any order.
@@ -159,30 +161,45 @@ internal fn Show.place_of(self, link: Link) -> Place {
   (@time_of(link.cue), @cues.position_of(link.cue), @scopes.position_of(link.scope))
 }
 
-internal fn Show.run(self, recall: Recall) uses tasks {
+internal fn Show.run(self, recall: Recall, edit moves: Moves) uses tasks {
   proved require @has_action(recall)
 
   claim Show.perform.calls.size == 1
   claim before Show.perform(_, scope, cue, _) { Recall { scope, cue } == recall }
 
   match recall.cue {
-    some(cue) => @perform(recall.scope, cue, @actions.at(cue, recall.scope))
-    none => @perform(recall.scope, none, @scopes.at(recall.scope).start)
+    some(cue) => @perform(recall.scope, cue, @actions.at(cue, recall.scope), edit moves)
+    none => @perform(recall.scope, none, @scopes.at(recall.scope).start, edit moves)
   }
 }
 
-// A claim can't name a call of an action. So this is the one place that makes such a call, and its
-// callers have to prove that they pass the right one.
-fn Show.perform(self, scope: ScopeId, cue: CueId?, action: Action) uses tasks {
+// A claim can't name a call of an action. So this is the one place that makes such a call or starts
+// a move, and its callers have to prove that they pass the right one.
+fn Show.perform(self, scope: ScopeId, cue: CueId?, action: Action, edit moves: Moves) uses tasks {
   proved require @stores(Recall { scope, cue }, action)
 
-  action()
+  if @scopes.at(scope).is_moving { moves.start(scope, action) } else { action() }
 }
 
 // The claims are written in terms of these definitions.
 
 internal spec fn Show.has_action(self, recall: Recall) -> Bool {
   @has_scope(recall.scope) and if recall.cue is some(cue) { @is_attached(cue, recall.scope) }
+}
+
+internal spec fn Show.is_moving(self, scope: ScopeId) -> Bool {
+  @scopes.get(scope)?.is_moving == true
+}
+
+// The show is the earlier one with one more scope, which comes last and has that starting state.
+spec fn Show.has_added_scope(self, earlier: Show, added: ScopeId, start: Action) -> Bool {
+  not earlier.has_scope(added)
+    and (every scope: ScopeId {
+      @has_scope(scope) == (scope == added or earlier.has_scope(scope))
+    })
+    and @stores(Recall { scope: added, cue: none }, start)
+    and @scopes.ids() == earlier.scopes.ids() + [added]
+    and identical(self, Show { ..earlier, scopes: @scopes })
 }
 
 // The action is the one that the show has for the recall.
@@ -200,7 +217,9 @@ spec fn Show.action_of(self, recall: Recall) -> Action? {
 // The show has every scope, cue and action that the earlier one had, with the same times and order.
 spec fn Show.extends(self, earlier: Show) -> Bool {
   keeps_scopes = every scope in earlier.scopes.ids() {
-    @has_scope(scope) and @scopes.position_of(scope) == earlier.scopes.position_of(scope)
+    @has_scope(scope)
+      and @scopes.position_of(scope) == earlier.scopes.position_of(scope)
+      and @is_moving(scope) == earlier.is_moving(scope)
   }
 
   keeps_cues = every cue in earlier.cues.ids() {

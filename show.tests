@@ -13,8 +13,9 @@ test "an action is stored until it's recalled, and a second one for its cue and 
     expect show.attach(dawn, lights, () => Stage.set("green")) fails AlreadyAttached {}
     expect Stage.set never called
 
-    show.run(Recall { scope: lights, cue: dawn })
-    show.run(Recall { scope: lights, cue: none })
+    var moves = Moves.new()
+    show.run(Recall { scope: lights, cue: dawn }, edit moves)
+    show.run(Recall { scope: lights, cue: none }, edit moves)
   })
 
   expect Stage.set.calls.map(call => call.args.state) == ["amber", "dark"]

@@ -7,6 +7,7 @@ must only panic explicitly
 
 import runs
 import ./continuity { Allowance, allowance_for, is_continuous }
+import ./moves { Moves }
 import ./show as shows { Recall }
 import ./timeline { Timeline }
 
@@ -20,7 +21,7 @@ pub type Show = shows.Show
 pub type Step = continuity.Step
 
 // Runs `body`, inside which shows are programmed and played. Actions only last as long as this
-// call, and they use the providers that surround it.
+// call, and they use the providers that surround it. It returns once the running moves have ended.
 pub fn session<R: Owned, E>(body: scope fn() -> R fails E) -> R fails E uses tasks {
   runs.scope(body)
 }
@@ -30,6 +31,7 @@ pub unique type Player {
   internal readonly timeline: Timeline,
   internal readonly longest_step: Step,
   internal readonly allowance: Allowance,
+  moves: Moves = Moves.new(),
 
   // The latest position on the timecode, or none before the first.
   pub readonly position: Duration? = none,
@@ -156,7 +158,7 @@ fn Player.carry_out(
     invariant every each: Recall { (Show.run(_, each) called) == plan[..done].has(each) }
     invariant leaves_each_scope_by(plan[..done])
 
-    @timeline.show.run(recall)
+    @timeline.show.run(recall, edit @moves)
   }
 
   ended = Clock.monotonic()

@@ -1,0 +1,115 @@
+// Plays a show with a lift and a revolve, whose actions are moves.
+
+import clock { Timer }
+import tasks
+import timecue { Player, ScopeId, Show }
+
+// Records what happens on stage, and when by the play's clock.
+shared port Diary = Entries { note, take_log, set_clock, now }
+
+type Entries { log: List<Text> = [], zero: MonotonicTime = MonotonicTime.distant_past() }
+
+fn Entries.note(edit self, event: Str) { @log.push("{event} ({@now()})") }
+fn Entries.take_log(edit self) -> Text { replace(edit @log, []).join(", ") }
+fn Entries.set_clock(edit self, time: Duration) { @zero = Clock.monotonic() - time }
+fn Entries.now(self) -> Duration { Clock.monotonic() - @zero }
+
+with Diary = Entries {}
+
+data Machine { travel: Duration, braking: Duration, ignores_stop: Bool = false }
+
+const usual_lift = Machine { travel: 5s, braking: 1s }
+const usual_revolve = Machine { travel: 8s, braking: 2s }
+
+fn Machine.move_to(self, target: Str) {
+  Diary.note("start {target}")
+  end = if @ignores_stop {
+    tasks.uncanceled(forever, () => Timer.sleep(@travel))
+  } else {
+    Timer.sleep(@travel)
+  }
+
+  if end is :woke {
+    Diary.note("reach {target}")
+    return
+  }
+
+  Diary.note("brake {target}")
+  _ = tasks.uncanceled(forever, () => Timer.sleep(@braking))
+  Diary.note("halt {target}")
+}
+
+type Theatre { player: Player, lights: ScopeId, lift: ScopeId, revolve: ScopeId }
+
+// Jumps to 9.96 s, and sets the play's clock to that once the starting moves have ended.
+fn Theatre.new(machine: Machine = usual_lift, longest_step: Duration = 500ms) -> Theatre {
+  var show = Show.new()
+  lights = show.add_scope(() => Diary.note("dark"))
+  lift = show.add_moving_scope(() => machine.move_to("down"))
+  revolve = show.add_moving_scope(() => usual_revolve.move_to("front"))
+  show.attach(show.add_cue(10s), lift, () => machine.move_to("up"))
+  show.attach(show.add_cue(11s), lights, () => Diary.note("red"))
+  turn = show.add_cue(12s)
+  show.attach(turn, lights, () => Diary.note("blue"))
+  show.attach(turn, revolve, () => usual_revolve.move_to("side"))
+  show.attach(show.add_cue(13s), lift, () => machine.move_to("half"))
+  show.attach(show.add_cue(13.4s), lights, () => Diary.note("green"))
+
+  var player = Player.new(show, longest_step)
+  Diary.set_clock(0s)
+  player.jump_to(9.96s)
+  expect Diary.take_log() == "dark (0s), start down (0s), start front (0s)" and Diary.now() == 0s
+  _ = Timer.sleep(1m)
+  expect Diary.take_log() == "reach down ({machine.travel}), reach front (8s)"
+  Diary.set_clock(9.96s)
+  Theatre { player, lights, lift, revolve }
+}
+
+// Gives the newest reading every 40 ms, and returns what was logged.
+fn Theatre.play_to(edit self, end: Duration) -> Text {
+  while Diary.now() < end {
+    _ = Timer.sleep(40ms)
+    @player.follow(Diary.now())
+  }
+
+  Diary.take_log()
+}
+
+test "moves run beside the cues, and a cue stops only its own scope's move" {
+  timecue.session(() => {
+    var theatre = Theatre.new()
+    expect theatre.play_to(25s)
+      == "start up (10s), red (11s), blue (12s), start side (12s), brake up (13s), halt up (14s), "
+        + "start half (14s), green (14.04s), reach half (19s), reach side (20s)"
+  })
+}
+
+test "a move is started even if the same reading replaces it" {
+  timecue.session(() => {
+    var theatre = Theatre.new(longest_step: 5s)
+    Diary.set_clock(14s)
+    theatre.player.follow(14s)
+    expect Diary.take_log()
+      == "start up (14s), red (14s), blue (14s), start side (14s), brake up (14s), halt up (15s), "
+        + "start half (15s), green (15s)"
+    expect Diary.now() == 15s
+  })
+}
+
+test "a move may brake for as long as it needs" {
+  timecue.session(() => {
+    var theatre = Theatre.new(Machine { ..usual_lift, braking: 30s })
+    _ = theatre.play_to(12.96s)
+    expect theatre.play_to(13s)
+      == "brake up (13s), reach side (20s), halt up (43s), start half (43s)"
+  })
+}
+
+test "a session waits for running moves to finish" {
+  timecue.session(() => {
+    var theatre = Theatre.new()
+    _ = theatre.play_to(12.4s)
+  })
+
+  expect Diary.take_log() == "reach up (15s), reach side (20s)" and Diary.now() == 20s
+}
