@@ -3,7 +3,8 @@
 import runs { Gate, Run }
 import ./show { Action, ScopeId }
 
-// The latest move of each moving scope.
+// The latest move of each moving scope. A player starts by recalling every scope, so they're in the
+// order that they were added.
 internal type Moves { latest: Map<ScopeId, Move> = Map() }
 
 internal fn Moves.new() -> Moves { Moves {} }
@@ -19,18 +20,22 @@ internal fn Moves.start(edit self, scope: ScopeId, action: Action) uses tasks {
   @latest[scope] = Move.start(action)
 }
 
-// A move is told to stop by ending its `permit`, a run that only waits. Stopping its own run would
+// Tells every move to stop, so that they all brake together. It doesn't wait for them.
+internal fn Moves.tell_all_to_stop(self) uses tasks {
+  for _, move in @latest { move.tell_to_stop() }
+}
+
+// A move is told to stop by opening its gate, which wins a race against it. Stopping its run would
 // cut its braking short, since a package's runs only get 5 s after a stop.
-type Move { run: Run, permit: Run }
+type Move { run: Run, stop: Gate }
 
 fn Move.start(action: Action) -> Move {
-  permit = runs.start(() => Gate.new().wait())
-  run = runs.start(() => runs.race(() => action(), () => permit.wait()), at_end: _ => permit.stop())
-  Move { run, permit }
+  stop = Gate.new()
+  Move { run: runs.start(() => runs.race(() => action(), () => stop.wait())), stop }
 }
 
 // Returns once the move has heard, and has ended or has to wait.
-fn Move.tell_to_stop(self) { @permit.stop() }
+fn Move.tell_to_stop(self) { @stop.open() }
 
 fn Move.wait(self) {
   as_cleanup(() => @run.wait()) catch _ {}

@@ -73,12 +73,13 @@ pub fn Player.follow(edit self, position: Duration) uses Clock, tasks {
     and every recall: Recall { (Show.run(_, recall) called) == plan.has(recall) }
 
   started = Clock.monotonic()
-  (plan, unused) = @plan_for(position, started)
+  (plan, unused, is_jump) = @plan_for(position, started)
+  if is_jump { @moves.tell_all_to_stop() }
   @carry_out(position, plan, started, unused)
 }
 
 // Moves to a position, forward or back, and recalls each scope once: to its latest cue at or before
-// that position, or to its starting state if it has none.
+// that position, or to its starting state if it has none. Every running move is first told to stop.
 pub fn Player.jump_to(edit self, position: Duration) uses Clock, tasks {
   claim @position == position and @has_same_setup_as(old self)
   claim before Player.carry_out(_, _, plan) { plan == (old @timeline.show).merged_recall(position) }
@@ -90,19 +91,22 @@ pub fn Player.jump_to(edit self, position: Duration) uses Clock, tasks {
   claim before Show.merged_recall { Clock.monotonic called }
 
   started = Clock.monotonic()
+  @moves.tell_all_to_stop()
   @carry_out(position, @timeline.show.merged_recall(position), started, unused: 0s)
 }
 
-// Returns what a reading of the timecode calls for, and how much of the allowance it leaves unused.
-fn Player.plan_for(self, position: Duration, now: MonotonicTime) -> (List<Recall>, Step) {
+// Returns what a reading of the timecode calls for, how much of the allowance it leaves unused, and
+// whether it's a jump.
+fn Player.plan_for(self, position: Duration, now: MonotonicTime) -> (List<Recall>, Step, Bool) {
   spec available = @allowance.at(now, @longest_step)
 
   claim if @position is some(previous)
       and is_continuous(position - previous, @longest_step, available) {
     @timeline.show.is_play(result.0, previous, position)
       and result.1 == available - min(position - previous, available)
+      and not result.2
   } else {
-    result.0 == @timeline.show.merged_recall(position) and result.1 == 0s
+    result.0 == @timeline.show.merged_recall(position) and result.1 == 0s and result.2
   }
 
   // The laws in proved_runs.stet tell a jump by the answer that `is_continuous` gave.
@@ -119,9 +123,9 @@ fn Player.plan_for(self, position: Duration, now: MonotonicTime) -> (List<Recall
 
   allowance = @allowance.at(now, @longest_step)
   if @position is some(previous) and is_continuous(position - previous, @longest_step, allowance) {
-    (@timeline.due(previous, position), max(allowance - (position - previous), 0s))
+    (@timeline.due(previous, position), max(allowance - (position - previous), 0s), false)
   } else {
-    (@timeline.show.merged_recall(position), 0s)
+    (@timeline.show.merged_recall(position), 0s, true)
   }
 }
 

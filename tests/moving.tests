@@ -105,6 +105,51 @@ test "a move may brake for as long as it needs" {
   })
 }
 
+test "a jump brakes every move together, and each recall waits only for its own scope's" {
+  timecue.session(() => {
+    var theatre = Theatre.new()
+    _ = theatre.play_to(12.4s)
+    if each(true, false) { theatre.player.follow(5s) } else { theatre.player.jump_to(5s) }
+    expect Diary.take_log()
+      == "brake up (12.4s), brake side (12.4s), dark (12.4s), halt up (13.4s), "
+        + "start down (13.4s), halt side (14.4s), start front (14.4s)"
+    expect Diary.now() == 14.4s
+  })
+}
+
+test "waiting for moves to stop adds to the allowance" {
+  jump = "brake down (14.4s), brake front (14.4s), dark (14.4s), halt down (15.4s), "
+    + "start down (15.4s), halt front (16.4s), start front (16.4s)"
+  (position, expected) = each((8s, ""), (8s + 1us, jump[..]))
+  timecue.session(() => {
+    var theatre = Theatre.new()
+    _ = theatre.play_to(12.4s)
+    theatre.player.follow(5s)
+    _ = Diary.take_log()
+    theatre.player.follow(position)
+    expect Diary.take_log() == expected
+  })
+}
+
+test "a running move adds nothing to the allowance, and a jump starts it afresh" {
+  timecue.session(() => {
+    var theatre = Theatre.new()
+    _ = theatre.play_to(10.4s)
+    theatre.player.follow(11.4s)
+    expect Diary.take_log()
+      == "brake up (10.4s), red (10.4s), halt up (11.4s), start up (11.4s), start front (11.4s)"
+  })
+}
+
+test "a move that ignores the stop holds up the player" {
+  timecue.session(() => {
+    var theatre = Theatre.new(Machine { ..usual_lift, ignores_stop: true })
+    _ = theatre.play_to(10.4s)
+    theatre.player.jump_to(5s)
+    expect Diary.take_log() == "dark (10.4s), reach up (15s), start down (15s), start front (15s)"
+  })
+}
+
 test "a session waits for running moves to finish" {
   timecue.session(() => {
     var theatre = Theatre.new()
