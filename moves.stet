@@ -12,17 +12,34 @@ internal fn Moves.new() -> Moves { Moves {} }
 // Starts a move in place of the scope's last, once that has stopped. It returns when the new one
 // first waits or ends.
 internal fn Moves.start(edit self, scope: ScopeId, action: Action) uses tasks {
-  if @latest.get(scope) is some(replaced) {
-    replaced.tell_to_stop()
-    replaced.wait()
-  }
-
+  _ = @stop([scope])
   @latest[scope] = Move.start(action)
 }
 
 // Tells every move to stop, so that they all brake together. It doesn't wait for them.
 internal fn Moves.tell_all_to_stop(self) uses tasks {
   for _, move in @latest { move.tell_to_stop() }
+}
+
+internal fn Moves.running(self) -> List<ScopeId> uses tasks {
+  var scopes = List<ScopeId>()
+  for scope, move in @latest {
+    if move.run.is_running() { scopes.push(scope) }
+  }
+
+  scopes
+}
+
+// Stops the scopes' moves together, and waits for them. Returns false if none was running.
+internal fn Moves.stop(self, scopes: [ScopeId]) -> Bool uses tasks {
+  var found = List<Move>()
+  for scope in scopes {
+    if @latest.get(scope) is some(move) and move.run.is_running() { found.push(move) }
+  }
+
+  for move in found { move.tell_to_stop() }
+  for move in found { move.wait() }
+  not found.is_empty()
 }
 
 // A move is told to stop by opening its gate, which wins a race against it. Stopping its run would

@@ -95,6 +95,32 @@ pub fn Player.jump_to(edit self, position: Duration) uses Clock, tasks {
   @carry_out(position, @timeline.show.merged_recall(position), started, unused: 0s)
 }
 
+// Returns the scopes that have a move running, in the order that they were added. A move that's
+// stopping counts until it has ended.
+pub fn Player.moving_scopes(self) -> List<ScopeId> uses tasks { @moves.running() }
+
+// Stops the scope's move, if it has one running, and returns once that has ended. The scope stays
+// as it was left until its next recall.
+pub fn Player.stop_move(edit self, scope: ScopeId) uses Clock, tasks {
+  started = Clock.monotonic()
+  @stop_by_hand([scope], started)
+}
+
+// Tells every running move to stop, as a jump does, and returns once they've ended.
+pub fn Player.stop_all_moves(edit self) uses Clock, tasks {
+  started = Clock.monotonic()
+  @stop_by_hand(@moves.running(), started)
+}
+
+// The timecode runs on while moves brake, just as it does during a slow action.
+fn Player.stop_by_hand(edit self, scopes: [ScopeId], started: MonotonicTime) {
+  if not @moves.stop(scopes) { return }
+
+  ended = Clock.monotonic()
+  unused = @allowance.at(started, @longest_step)
+  @allowance = Allowance { amount: unused + allowance_for(ended - started), since: ended }
+}
+
 // Returns what a reading of the timecode calls for, how much of the allowance it leaves unused, and
 // whether it's a jump.
 fn Player.plan_for(self, position: Duration, now: MonotonicTime) -> (List<Recall>, Step, Bool) {

@@ -150,6 +150,102 @@ test "a move that ignores the stop holds up the player" {
   })
 }
 
+test "the host can ask which scopes have a move running" {
+  timecue.session(() => {
+    var theatre = Theatre.new()
+    (lift, revolve) = (theatre.lift, theatre.revolve)
+    expect theatre.player.moving_scopes() == []
+    _ = theatre.play_to(10.4s)
+    expect theatre.player.moving_scopes() == [lift]
+    _ = theatre.play_to(12.4s)
+    expect theatre.player.moving_scopes() == [lift, revolve]
+
+    // The lift's move is now the newer one, but its scope still comes first.
+    _ = theatre.play_to(14.4s)
+    expect theatre.player.moving_scopes() == [lift, revolve]
+    _ = theatre.play_to(19.4s)
+    expect theatre.player.moving_scopes() == [revolve]
+    _ = theatre.play_to(20.4s)
+    expect theatre.player.moving_scopes() == []
+  })
+}
+
+test "stopping all moves recalls nothing, and play goes on after the braking" {
+  timecue.session(() => {
+    var theatre = Theatre.new()
+    _ = theatre.play_to(12.4s)
+    theatre.player.stop_all_moves()
+    expect Diary.take_log()
+      == "brake up (12.4s), brake side (12.4s), halt up (13.4s), halt side (14.4s)"
+    expect Diary.now() == 14.4s
+    expect theatre.player.moving_scopes() == [] and theatre.player.position == 12.4s
+
+    theatre.player.follow(14.4s)
+    expect Diary.take_log() == "start half (14.4s), green (14.4s)"
+    expect theatre.play_to(25s) == "reach half (19.4s)"
+  })
+}
+
+test "stopping one scope's move leaves the others running" {
+  timecue.session(() => {
+    var theatre = Theatre.new()
+    _ = theatre.play_to(12.4s)
+    theatre.player.stop_move(theatre.revolve)
+    expect Diary.take_log() == "brake side (12.4s), halt side (14.4s)"
+    theatre.player.follow(14.4s)
+    expect Diary.take_log()
+      == "brake up (14.4s), halt up (15.4s), start half (15.4s), green (15.4s)"
+  })
+}
+
+test "stopping a scope that isn't moving does nothing" {
+  timecue.session(() => {
+    var theatre = Theatre.new()
+    _ = theatre.play_to(10.4s)
+    theatre.player.stop_move(each(theatre.revolve, theatre.lights))
+    expect Diary.take_log() == "" and Diary.now() == 10.4s
+    expect theatre.player.moving_scopes() == [theatre.lift]
+  })
+}
+
+// Stopping the lift leaves 1.25 s, and stopping the revolve adds 2.5 s.
+test "a stop adds to what's left of the allowance, unless that has lapsed" {
+  (pause, longest) = each((500ms, 4.25s), (501ms, 3s))
+  extra = each(0s, 1us)
+  timecue.session(() => {
+    var theatre = Theatre.new()
+    _ = theatre.play_to(12.4s)
+    theatre.player.stop_move(theatre.lift)
+    _ = Timer.sleep(pause)
+    theatre.player.stop_move(theatre.revolve)
+    _ = Diary.take_log()
+
+    // Only a jump starts the revolve again.
+    theatre.player.follow(12.4s + longest + extra)
+    expect Diary.take_log().contains("start side") == (extra > 0s)
+  })
+}
+
+test "a stop that finds no move neither clears the allowance nor keeps it alive" {
+  (pause, is_jump) = each((200ms, false), (201ms, true))
+  timecue.session(() => {
+    var theatre = Theatre.new()
+    _ = theatre.play_to(12.4s)
+    theatre.player.stop_all_moves()
+    _ = Timer.sleep(300ms)
+    if each(true, false) {
+      theatre.player.stop_all_moves()
+    } else {
+      theatre.player.stop_move(theatre.lift)
+    }
+
+    _ = Timer.sleep(pause)
+    _ = Diary.take_log()
+    theatre.player.follow(14.4s)
+    expect Diary.take_log().contains("start side") == is_jump
+  })
+}
+
 test "a session waits for running moves to finish" {
   timecue.session(() => {
     var theatre = Theatre.new()
