@@ -13,7 +13,7 @@ internal fn Moves.new() -> Moves { Moves {} }
 // first waits or ends.
 internal fn Moves.start(edit self, scope: ScopeId, action: Action) uses tasks {
   _ = @stop([scope])
-  @latest[scope] = Move.start(action)
+  @latest[scope] = Move.start(action, replaced: @latest.get(scope)?.run)
 }
 
 // Tells every move to stop, so that they all brake together. It doesn't wait for them.
@@ -46,14 +46,37 @@ internal fn Moves.stop(self, scopes: [ScopeId]) -> Bool uses tasks {
 // cut its braking short, since a package's runs only get 5 s after a stop.
 type Move { run: Run, stop: Gate }
 
-fn Move.start(action: Action) -> Move {
+fn Move.start(action: Action, replaced: Run?) -> Move {
   stop = Gate.new()
-  Move { run: runs.start(() => runs.race(() => action(), () => stop.wait())), stop }
+  run = runs.start(() => {
+    // The replaced move is only still running if the player's wait for it was cut short.
+    is_told = replaced is some(earlier) and earlier.is_running() and outwait(earlier, stop)
+    runs.race(() => action(), () => if not is_told { stop.wait() })
+  })
+
+  Move { run, stop }
+}
+
+// Waits for the run to end. Returns whether the gate was opened meanwhile, since a gate forgets.
+fn outwait(run: Run, gate: Gate) -> Bool {
+  was_opened = runs.race(
+    () => {
+      run.wait()
+      false
+    },
+    () => {
+      gate.wait()
+      true
+    },
+  )
+  run.wait()
+  was_opened
 }
 
 // Returns once the move has heard, and has ended or has to wait.
 fn Move.tell_to_stop(self) { @stop.open() }
 
+// If the host's task is canceled or late, Stet ends this wait 5 s after that.
 fn Move.wait(self) {
   as_cleanup(() => @run.wait()) catch _ {}
 }

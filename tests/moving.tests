@@ -1,6 +1,8 @@
 // Plays a show with a lift and a revolve, whose actions are moves.
 
 import clock { Timer }
+import runs
+import sim
 import tasks
 import timecue { Player, ScopeId, Show }
 
@@ -253,4 +255,137 @@ test "a session waits for running moves to finish" {
   })
 
   expect Diary.take_log() == "reach up (15s), reach side (20s)" and Diary.now() == 20s
+}
+
+test "a move outlasts the deadline and the task of the call that started it" {
+  timecue.session(() => {
+    tasks.each_index(1, f: _ => {
+      var theatre = Theatre.new()
+      _ = tasks.within(100ms, () => theatre.play_to(10s))
+    })
+  })
+
+  expect Diary.take_log() == "reach up (15s)"
+}
+
+test "a host whose deadline has passed still waits for moves to brake" {
+  timecue.session(() => {
+    var theatre = Theatre.new()
+    _ = theatre.play_to(12.4s)
+    _ = tasks.within(each(0s, 100ms), () => {
+      theatre.player.jump_to(5s)
+      theatre.player.stop_all_moves()
+    })
+
+    expect Diary.take_log()
+      == "brake up (12.4s), brake side (12.4s), dark (12.4s), halt up (13.4s), "
+        + "start down (13.4s), halt side (14.4s), start front (14.4s), "
+        + "brake down (14.4s), brake front (14.4s), halt down (15.4s), halt front (16.4s)"
+  })
+}
+
+// Stet lets the player wait for 5 s past a deadline, and this lift takes 30 s to brake.
+fn Theatre.with_an_interrupted_host() -> Theatre {
+  var theatre = Theatre.new(Machine { ..usual_lift, braking: 30s })
+  _ = theatre.play_to(10.4s)
+  _ = tasks.within(100ms, () => theatre.player.jump_to(5s))
+  expect Diary.take_log() == "brake up (10.4s), dark (10.4s), start front (15.5s)"
+  expect theatre.player.moving_scopes() == [theatre.lift, theatre.revolve]
+  theatre
+}
+
+test "if the player can't wait for a move to end, its replacement does" {
+  timecue.session(() => _ = Theatre.with_an_interrupted_host())
+  expect Diary.take_log()
+    == "reach front (23.5s), halt up (40.4s), start down (40.4s), reach down (45.4s)"
+}
+
+test "a move that's replaced while it waits for its turn is still started, and then stopped" {
+  timecue.session(() => {
+    var theatre = Theatre.with_an_interrupted_host()
+    if each(true, false) {
+      theatre.player.jump_to(10s)
+    } else {
+      _ = tasks.within(0s, () => theatre.player.jump_to(10s))
+    }
+  })
+
+  lift_events = Diary.take_log()
+    .split_text(", ")
+    .filter(event => { event.contains(" up ") or event.contains(" down ") })
+
+  expect lift_events.join(", ")
+    == "halt up (40.4s), start down (40.4s), brake down (40.4s), halt down (70.4s), "
+      + "start up (70.4s), reach up (75.4s)"
+}
+
+test "a session that's canceled stops its moves, and waits for them to brake" {
+  _ = tasks.within(62s, () => timecue.session(() => {
+    var theatre = Theatre.new()
+    _ = theatre.play_to(10.4s)
+  }))
+
+  expect Diary.take_log() == "brake up (11.96s), halt up (12.96s)"
+}
+
+type Wait = timer | task | no_time | run | group | deadline | notify
+
+// Returns whether the wait was ended by a stop.
+fn is_stopped_in(wait: Wait) -> Bool {
+  match wait {
+    :timer => Timer.sleep(1h) is :canceled
+    :task => tasks.sleep(1h) is :canceled
+    :no_time => tasks.sleep(0s) is :canceled or tasks.is_canceled()
+    :run => {
+      runs.sleep(1h) catch _ { return true }
+      false
+    }
+    :group => tasks.map_index(2, f: _ => Timer.sleep(1h)).all(end => end is :canceled)
+    :deadline => tasks.limit_waits(1m, () => Timer.sleep(1h)) is :canceled
+    :notify => tasks.Notify.new().wait() is :canceled
+  }
+}
+
+test "a move learns of a stop in whatever wait it's in, however soon the stop comes" {
+  wait = each(Wait.all)
+  timecue.session(() => {
+    var show = Show.new()
+    _ = show.add_moving_scope(() => Diary.note("{is_stopped_in(wait)}"))
+    var player = Player.new(show)
+    Diary.set_clock(0s)
+    player.jump_to(0s)
+    player.stop_all_moves()
+    expect Diary.take_log() == "true (0s)"
+  })
+}
+
+test "a move that ends without waiting isn't left running" {
+  timecue.session(() => {
+    var show = Show.new()
+    _ = show.add_moving_scope(() => Diary.note("there already"))
+    var player = Player.new(show)
+    Diary.set_clock(0s)
+    player.jump_to(0s)
+    expect Diary.take_log() == "there already (0s)" and player.moving_scopes() == []
+  })
+}
+
+test "a move that panics after its first wait ends alone" {
+  sim.allow_panics(1)
+  timecue.session(() => {
+    var show = Show.new()
+    lift = show.add_moving_scope(() => {
+      _ = Timer.sleep(1s)
+      panic("the lift's driver has a bug")
+    })
+
+    show.attach(show.add_cue(100ms), lift, () => Diary.note("start up"))
+    var player = Player.new(show)
+    Diary.set_clock(0s)
+    player.jump_to(0s)
+    _ = Timer.sleep(2s)
+    expect player.moving_scopes() == []
+    player.follow(100ms)
+    expect Diary.take_log() == "start up (2s)"
+  })
 }
