@@ -1,0 +1,265 @@
+// Plays generated shows that have moving scopes. One test compares the player with a plain model of
+// the rules, and the others look only for harm on the stage.
+
+import clock { Timer }
+import sim
+import tasks
+import timecue { Player, ScopeId, Show }
+
+type Unit = Int where 0 <= it <= 2
+type Second = Int where 0 <= it <= 8
+type Wait = Int where 0 <= it <= 7
+type Nudge = Int where -1 <= it <= 4
+
+// Each unit is a scope. Its states are its cues' numbers from 1, and 0 is the starting state.
+data Machine { is_moving: Bool, travel: Wait, braking: Wait }
+data ModelCue { at: Second, unit: Unit }
+data Rig { machines: [Machine; 3], cues: List<ModelCue> }
+type Call = nudge(Nudge) | jump_to(Second) | stop(Unit) | stop_all | pause(Wait)
+
+// What the machinery sees. A unit's state is none from when it sets off until it arrives.
+shared port Floor = Units { set_off, brake, end, take_log, state_of }
+
+type Units {
+  log: List<Text> = [],
+  is_busy: [Bool; 3] = [false; 3],
+  states: [Int?; 3] = [none; 3],
+  overlaps: Int = 0,
+}
+
+fn Units.set_off(edit self, unit: Unit, state: Int) {
+  if @is_busy[unit] { @overlaps += 1 }
+  @is_busy[unit] = true
+  @states[unit] = none
+  @log.push("{unit} starts {state}")
+}
+
+fn Units.brake(edit self, unit: Unit) { @log.push("{unit} brakes") }
+
+fn Units.end(edit self, unit: Unit, state: Int?) {
+  @is_busy[unit] = false
+  @states[unit] = state
+}
+
+fn Units.take_log(edit self) -> List<Text> { replace(edit @log, []) }
+fn Units.state_of(self, unit: Unit) -> Int? { @states[unit] }
+
+with Floor = Units {}
+
+fn travel(unit: Unit, state: Int, machine: Machine, extra: Duration) {
+  Floor.set_off(unit, state)
+  if not machine.is_moving {
+    _ = tasks.uncanceled(forever, () => Timer.sleep(machine.travel * 1s))
+  } else if Timer.sleep(machine.travel * 1s + extra) is not :woke {
+    Floor.brake(unit)
+    _ = tasks.uncanceled(forever, () => Timer.sleep(machine.braking * 1s + extra * 2))
+    Floor.end(unit, none)
+    return
+  }
+
+  Floor.end(unit, state)
+}
+
+type Host { player: Player, scopes: List<ScopeId> }
+
+// Each move takes `extra` longer than its machine says to arrive, and twice that longer to brake.
+fn Host.new(rig: Rig, extra: Duration, longest_step: Duration) -> Host {
+  var show = Show.new(), scopes = List<ScopeId>()
+  for unit in 0..3 {
+    machine = rig.machines[unit]
+    scopes.push(
+      if machine.is_moving {
+        show.add_moving_scope(() => travel(unit, 0, machine, extra))
+      } else {
+        show.add_scope(() => travel(unit, 0, machine, extra))
+      }
+    )
+  }
+
+  for index, ModelCue { at, unit } in rig.cues {
+    machine = rig.machines[unit]
+    show.attach(show.add_cue(at * 1s), scopes[unit], () => travel(unit, index + 1, machine, extra))
+  }
+
+  Host { player: Player.new(show, longest_step), scopes }
+}
+
+fn Host.make(edit self, call: Call) {
+  match call {
+    :nudge(seconds) => @player.follow((@player.position else 0s) + seconds * 1s)
+    :jump_to(second) => @player.jump_to(second * 1s)
+    :stop(unit) => @player.stop_move(@scopes[unit])
+    :stop_all => @player.stop_all_moves()
+    :pause(seconds) => _ = Timer.sleep(seconds * 1s)
+  }
+}
+
+// The units and states of the cues that the timecode passes after `from`.
+fn Rig.played(self, from: Int, to: Int) -> List<(Unit, Int)> {
+  var recalls = List<(Unit, Int)>()
+  for second in from + 1..=to {
+    for index, cue in @cues {
+      if cue.at == second { recalls.push((cue.unit, index + 1)) }
+    }
+  }
+
+  recalls
+}
+
+fn Rig.state_at(self, unit: Unit, position: Int) -> Int {
+  @played(-1, position).last_where(recall => recall.0 == unit)?.1 else 0
+}
+
+// The model has no tasks. It only keeps the time at which each unit's move will end.
+type Model {
+  rig: Rig,
+  now: Duration = 0s,
+  ends: [Duration; 3] = [0s; 3],
+  is_braking: [Bool; 3] = [false; 3],
+  position: Int? = none,
+  allowance: Duration = 0s,
+  last_acted: Duration = 0s,
+  log: List<Text> = [],
+}
+
+// With this much extra, moves arrive on odd milliseconds and are stopped on even ones, so there are
+// no ties. Braking always takes time too, since a test's clock ticks by itself after some 8,000
+// task switches in one instant.
+const tick = 1ms
+const step_limit = 1s
+
+fn Model.moving(self) -> List<Int> { [0, 1, 2].filter(unit => @ends[unit] > @now) }
+
+fn Model.tell(edit self, unit: Unit) {
+  if @ends[unit] <= @now or @is_braking[unit] { return }
+  @log.push("{unit} brakes")
+  @is_braking[unit] = true
+  @ends[unit] = @now + @rig.machines[unit].braking * 1s + tick * 2
+}
+
+fn Model.stop(edit self, units: [Unit]) {
+  for unit in units { @tell(unit) }
+  for unit in units { @now = max(@now, @ends[unit]) }
+}
+
+fn Model.recall(edit self, unit: Unit, state: Int) {
+  @stop([unit])
+  @log.push("{unit} starts {state}")
+  machine = @rig.machines[unit]
+  if machine.is_moving {
+    @ends[unit] = @now + machine.travel * 1s + tick
+    @is_braking[unit] = false
+  } else {
+    @now += machine.travel * 1s
+  }
+}
+
+fn Model.jump(edit self, to: Int) {
+  @allowance = 0s
+  for unit in 0..3 { @tell(unit) }
+  for unit in 0..3 { @recall(unit, @rig.state_at(unit, to)) }
+  @position = to
+}
+
+fn Model.make(edit self, call: Call) {
+  started = @now
+  if @now - @last_acted > step_limit { @allowance = 0s }
+  @log = []
+  match call {
+    :nudge(step) => if @position is some(from) and 0s <= step * 1s <= step_limit + @allowance {
+      @allowance = max(@allowance - step * 1s, 0s)
+      for (unit, state) in @rig.played(from, from + step) { @recall(unit, state) }
+      @position = from + step
+    } else {
+      @jump((@position else 0) + step)
+    }
+    :jump_to(second) => @jump(second)
+    :stop(unit) => @stop([unit])
+    :stop_all => @stop([0, 1, 2])
+    :pause(seconds) => @now += seconds * 1s
+  }
+
+  if not @log.is_empty() {
+    @allowance += (@now - started) * 5 / 4
+    @last_acted = @now
+  }
+}
+
+test "the player agrees with a plain model when scopes move" (rig: Rig, calls: List<Call>) {
+  timecue.session(() => {
+    var host = Host.new(rig, tick, step_limit), model = Model { rig }
+    start = Clock.monotonic()
+    for call in calls {
+      host.make(call)
+      model.make(call)
+      expect Floor.take_log() == model.log
+      expect Clock.monotonic() - start == model.now
+      expect host.player.position == model.position.map(second => second * 1s)
+      expect host.player.moving_scopes() == model.moving().map(unit => host.scopes[unit])
+    }
+  })
+}
+
+// A call with a limit has that long before its deadline.
+data TimedCall { call: Call, limit: Wait? = none }
+
+// Here moves may arrive just as they're stopped, and the host's waits may be cut short.
+fn expect_no_harm(rig: Rig, calls: [TimedCall]) {
+  var starts = 0, was_stopped = [false; 3]
+  position = timecue.session(() => {
+    var host = Host.new(rig, extra: 0s, longest_step: forever)
+    for TimedCall { call, limit } in calls {
+      time = limit.map(seconds => seconds * 1s) else forever
+      from = host.player.position
+      _ = tasks.within(time, () => host.make(call))
+      match call {
+        :nudge(step) if from is some(second) and step >= 0 =>
+          starts += rig.played(second.seconds(), second.seconds() + step).size
+        :nudge(_) | :jump_to(_) => {
+          starts += 3
+          was_stopped = [false; 3]
+        }
+        :stop(unit) => was_stopped[unit] = true
+        :stop_all => was_stopped = [true; 3]
+        :pause(_) => {}
+      }
+    }
+
+    host.player.position
+  })
+
+  expect Floor.overlaps == 0 and Floor.is_busy == [false; 3]
+  expect Floor.log.count(event => event.contains("starts")) == starts
+  for unit in 0..3 {
+    if position is some(at) and not was_stopped[unit] {
+      expect Floor.state_of(unit) == rig.state_at(unit, at.seconds())
+    }
+  }
+}
+
+test "no unit has two moves at once or loses one, and the stage ends up right" (
+  rig: Rig,
+  calls: List<TimedCall>,
+) {
+  expect_no_harm(rig, calls)
+}
+
+test "nor does any order of the tasks do harm" {
+  rig = Rig {
+    machines: [
+      Machine { is_moving: true, travel: 1, braking: 1 },
+      Machine { is_moving: true, travel: 2, braking: 0 },
+      Machine { is_moving: true, travel: 7, braking: 6 },
+    ],
+    cues: [ModelCue { at: 1, unit: 0 }, ModelCue { at: 1, unit: 2 }, ModelCue { at: 2, unit: 2 }],
+  }
+
+  limit = each(0, 1)
+  calls: List<Call> = [:jump_to(0), :pause(1), :nudge(1), :pause(1), :nudge(1), :jump_to(1)]
+
+  // A panic would end a move before it tells the Floor, which would then still count it as running.
+  // moving.tests has a move that panics.
+  simulate(except: [:task_panic], () => {
+    expect_no_harm(rig, calls.map(call => TimedCall { call, limit }))
+  })
+}
