@@ -11,9 +11,9 @@ internal fn Moves.new() -> Moves { Moves {} }
 
 // Starts a move in place of the scope's last, once that has stopped. It returns when the new one
 // first waits or ends.
-internal fn Moves.start(edit self, scope: ScopeId, action: Action) uses tasks {
+internal fn Moves.start(edit self, scope: ScopeId, action: Action, launch: Launcher) uses tasks {
   _ = @stop([scope])
-  @latest[scope] = Move.start(action, replaced: @latest.get(scope)?.run)
+  @latest[scope] = launch(action, @latest.get(scope)?.run)
 }
 
 // Tells every move to stop, so that they all brake together. It doesn't wait for them.
@@ -44,9 +44,13 @@ internal fn Moves.stop(self, scopes: [ScopeId]) -> Bool uses tasks {
 
 // A move is told to stop by opening its gate, which wins a race against it. Stopping its run would
 // cut its braking short, since a package's runs only get 5 s after a stop.
-type Move { run: Run, stop: Gate }
+internal type Move { run: Run, tell_to_stop: later fn() }
 
-fn Move.start(action: Action, replaced: Run?) -> Move {
+// Holds `Move.start`. The prover won't try a claim about the calls of a function that starts or
+// wakes a run. So the player does both by stored functions, which it treats as it does an action.
+internal type Launcher = later fn(Action, Run?) -> Move
+
+internal fn Move.start(action: Action, replaced: Run?) -> Move uses tasks {
   stop = Gate.new()
   run = runs.start(() => {
     // The replaced move is only still running if the player's wait for it was cut short.
@@ -54,7 +58,8 @@ fn Move.start(action: Action, replaced: Run?) -> Move {
     runs.race(() => action(), () => if not is_told { stop.wait() })
   })
 
-  Move { run, stop }
+  // Opening the gate returns once the move has heard, and has ended or has to wait.
+  Move { run, tell_to_stop: () => stop.open() }
 }
 
 // Waits for the run to end. Returns whether the gate was opened meanwhile, since a gate forgets.
@@ -72,9 +77,6 @@ fn outwait(run: Run, gate: Gate) -> Bool {
   run.wait()
   was_opened
 }
-
-// Returns once the move has heard, and has ended or has to wait.
-fn Move.tell_to_stop(self) { @stop.open() }
 
 // If the host's task is canceled or late, Stet ends this wait 5 s after that.
 fn Move.wait(self) {

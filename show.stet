@@ -1,13 +1,17 @@
 // A show as it's programmed: its scopes, its cues, and the action that each cue has for a scope.
 
+pub module
+
 import idmap { Id, IdMap, ManyToMany }
-import ./moves { Moves }
+import ./moves { Launcher, Move, Moves }
 
 // Puts one scope into one state. It has to set all of that state, and not adjust what's there,
 // because a jump runs it without the actions that come before it.
 pub type Action = later fn()
 
-pub type Scope { start: Action, is_moving: Bool }
+// Only a moving scope has a launcher.
+pub type Scope { start: Action, launcher: Launcher? = none }
+
 pub type Cue { at: Duration }
 pub type ScopeId = Id<Scope>
 pub type CueId = Id<Cue>
@@ -52,15 +56,15 @@ pub fn Show.new() -> Show { Show {} }
 pub fn Show.add_scope(edit self, take start: Action) -> ScopeId {
   claim @has_added_scope(old self, result, old start) and not @is_moving(result)
 
-  @scopes.add(Scope { start, is_moving: false })
+  @scopes.add(Scope { start })
 }
 
 // Adds a scope whose actions, `start` included, are moves. A move runs beside later cues from its
 // first wait, and is told to stop when it's replaced (see README.md).
-pub fn Show.add_moving_scope(edit self, take start: Action) -> ScopeId {
+pub fn Show.add_moving_scope(edit self, take start: Action) -> ScopeId uses tasks {
   claim @has_added_scope(old self, result, old start) and @is_moving(result)
 
-  @scopes.add(Scope { start, is_moving: true })
+  @scopes.add(Scope { start, launcher: Move.start })
 }
 
 // Adds a cue at a position on the timecode. Cues can be added in any order.
@@ -178,7 +182,10 @@ internal fn Show.run(self, recall: Recall, edit moves: Moves) uses tasks {
 fn Show.perform(self, scope: ScopeId, cue: CueId?, action: Action, edit moves: Moves) uses tasks {
   proved require @stores(Recall { scope, cue }, action)
 
-  if @scopes.at(scope).is_moving { moves.start(scope, action) } else { action() }
+  match @scopes.at(scope).launcher {
+    some(launcher) => moves.start(scope, action, launcher)
+    none => action()
+  }
 }
 
 // The claims are written in terms of these definitions.
@@ -188,7 +195,7 @@ internal spec fn Show.has_action(self, recall: Recall) -> Bool {
 }
 
 internal spec fn Show.is_moving(self, scope: ScopeId) -> Bool {
-  @scopes.get(scope)?.is_moving == true
+  @scopes.get(scope)?.launcher is not none
 }
 
 // The show is the earlier one with one more scope, which comes last and has that starting state.
