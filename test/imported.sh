@@ -1,0 +1,36 @@
+#!/bin/sh
+# Stet only limits a package's code where a program has imported it, so the other tests can't see
+# those limits. This adds the package as README.md says, and stops a move that brakes for over 5 s.
+set -eu
+
+package=$PWD
+host=$(mktemp -d)
+trap 'rm -rf "$host"' EXIT
+cd "$host"
+
+stet new . tool empty >/dev/null
+stet add "$package" shows/timecue >/dev/null
+echo "  may use Clock, tasks" >>package.stet
+cat >src/main.stet <<'END'
+import shows/timecue { Player, Show }
+import tasks
+
+fn move_lift() {
+  if tasks.sleep(1m) is :woke { return }
+  Console.print("braking: {tasks.uncanceled(forever, () => tasks.sleep(6s))}")
+}
+
+fn main() {
+  timecue.session(() => {
+    var show = Show.new()
+    lift = show.add_moving_scope(move_lift)
+    var player = Player.new(show)
+    player.follow(0s)
+    player.stop_move(lift)
+    Console.print("moving: {player.moving_scopes().size}")
+  })
+}
+END
+
+stet run src/main.stet >printed
+printf 'braking: woke\nmoving: 0\n' | diff - printed
