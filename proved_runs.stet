@@ -2,6 +2,7 @@
 // whatever the clock says. This file is only here for its proofs, and users can't import it.
 
 import ./continuity { is_continuous }
+import ./moves { Moves }
 import ./show { CueId, Recall, ScopeId, Show }
 import ./timecue { Player, Step, first_clock_reading }
 
@@ -83,6 +84,28 @@ internal fn steady_play_starts(edit player: Player, move: Move) uses Clock, task
   make(edit player, move)
 }
 
+// Braking doesn't turn play into a jump. A player that was ready for the timecode is, after a stop
+// by hand, ready for wherever the timecode has got to in the meantime, at up to 125% speed.
+internal fn steady_play_outlasts_a_stop(
+  edit player: Player,
+  timecode: Duration,
+  scope: ScopeId?,
+  reached: Duration,
+) uses Clock, tasks {
+  proved require is_ready_for(player, timecode)
+  require player.position is some(position) and reached - position <= forever
+
+  spec deadline = old player.allowance.since + old player.longest_step
+  claim first_clock_reading() is some(started) and last Clock.monotonic returned ended and {
+    wait = if Moves.stop returned true { (ended - started).micros() } else { 0 }
+    is_in_reach = (reached.micros() - timecode.micros()) * 100 <= wait * 125
+    is_prompt = started <= deadline or old player.position == timecode
+    if is_prompt and is_in_reach { is_ready_for(player, reached) }
+  }
+
+  if scope is some(only) { player.stop_move(only) } else { player.stop_all_moves() }
+}
+
 // Once a player has passed a point, by a jump or by play, no cue up to there runs separately unless
 // the timecode goes back before it. That holds through any further jumps, forward or back.
 internal fn skipped_cues_stay_skipped(edit player: Player, passed: Duration, moves: [Move])
@@ -143,6 +166,21 @@ fn move_once(edit player: Player, move: Move, scope: ScopeId) {
   }
 
   make(edit player, move)
+
+  // The scope's last action is its last in the plan, which only leaves it out in play.
+  prove last Player.carry_out(_, _, plan) returned _
+    and match plan.last_where(recall => recall.scope == scope) {
+      some(latest) => last Show.perform(_, scope, cue, _) returned _ and cue == latest.cue
+      none => Show.perform(_, scope, _, _) never called
+    }
+
+  prove last Player.carry_out(_, _, plan) returned _
+    and match plan.last_where(recall => recall.scope == scope) {
+      some(latest) => show.is_state_at(latest, move.position)
+      none => old player.position is some(from)
+        and from <= move.position
+        and show.is_play(plan, from, move.position)
+    }
 }
 
 // The claims are written in terms of these definitions.

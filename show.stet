@@ -182,6 +182,9 @@ internal fn Show.run(self, recall: Recall, edit moves: Moves) uses tasks {
 fn Show.perform(self, scope: ScopeId, cue: CueId?, action: Action, edit moves: Moves) uses tasks {
   proved require @stores(Recall { scope, cue }, action)
 
+  claim Moves.start.calls.size == if @is_moving(scope) { 1 } else { 0 }
+  claim before Moves.start(_, moved) { moved == scope }
+
   match @scopes.at(scope).launcher {
     some(launcher) => moves.start(scope, action, launcher)
     none => action()

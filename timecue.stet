@@ -68,6 +68,14 @@ pub fn Player.follow(edit self, position: Duration) uses Clock, tasks {
   claim before Show.merged_recall { Clock.monotonic called }
   claim before Timeline.due { Clock.monotonic called }
 
+  // Only a jump tells every move to stop, and it does so before it recalls anything.
+  claim never uses Moves.stop except [Moves.start]
+  claim before Moves.tell_all_to_stop { Player.carry_out never called }
+  claim before Player.carry_out {
+    last Clock.monotonic returned now
+      and (Moves.tell_all_to_stop returned _) == (old self).plan_for(position, now).2
+  }
+
   // What ran is the plan, in the form that the laws in proved_runs.stet need.
   claim last Player.carry_out(_, _, plan) returned _
     and every recall: Recall { (Show.run(_, recall) called) == plan.has(recall) }
@@ -89,6 +97,8 @@ pub fn Player.jump_to(edit self, position: Duration) uses Clock, tasks {
   claim before Show.run(_, recall) { not is_early(old @timeline.show, recall, position) }
   claim @has_allowance_after(old self, unused: 0s)
   claim before Show.merged_recall { Clock.monotonic called }
+  claim before Player.carry_out { Moves.tell_all_to_stop returned _ }
+  claim before Moves.tell_all_to_stop { Clock.monotonic called }
 
   started = Clock.monotonic()
   @moves.tell_all_to_stop()
@@ -102,18 +112,28 @@ pub fn Player.moving_scopes(self) -> List<ScopeId> uses tasks { @moves.running()
 // Stops the scope's move, if it has one running, and returns once that has ended. The scope stays
 // as it was left until its next recall.
 pub fn Player.stop_move(edit self, scope: ScopeId) uses Clock, tasks {
+  claim @is_after_a_stop(old self)
+  claim never uses Moves.start
+  claim never uses Show.run
+
   started = Clock.monotonic()
   @stop_by_hand([scope], started)
 }
 
 // Tells every running move to stop, as a jump does, and returns once they've ended.
 pub fn Player.stop_all_moves(edit self) uses Clock, tasks {
+  claim @is_after_a_stop(old self)
+  claim never uses Moves.start
+  claim never uses Show.run
+
   started = Clock.monotonic()
   @stop_by_hand(@moves.running(), started)
 }
 
 // The timecode runs on while moves brake, just as it does during a slow action.
 fn Player.stop_by_hand(edit self, scopes: [ScopeId], started: MonotonicTime) {
+  claim after Moves.stop returned true { Clock.monotonic called }
+
   if not @moves.stop(scopes) { return }
 
   ended = Clock.monotonic()
@@ -177,7 +197,7 @@ fn Player.carry_out(
   claim leaves_each_scope_by(plan)
 
   // Whether this is a jump has already been decided.
-  claim is_continuous never called
+  claim is_continuous never called and Moves.tell_all_to_stop never called
 
   // The wait ends after the last action, even if there are none.
   claim after Show.run(_, _) returned _ { Clock.monotonic called }
@@ -221,6 +241,21 @@ spec fn Player.has_allowance_after(self, earlier: Player, unused: Step) -> Bool 
         Allowance { amount: unused + allowance_for(ended - started), since: ended }
       } else {
         Allowance { amount: unused, since: earlier.allowance.since }
+      }
+}
+
+// A stop by hand changes only the allowance, and that only if it found a move running.
+spec fn Player.is_after_a_stop(self, earlier: Player) -> Bool {
+  @position == earlier.position
+    and @has_same_setup_as(earlier)
+    and first_clock_reading() is some(started)
+    and last Clock.monotonic returned ended
+    and @allowance
+      == if Moves.stop returned true {
+        unused = earlier.allowance.at(started, @longest_step)
+        Allowance { amount: unused + allowance_for(ended - started), since: ended }
+      } else {
+        earlier.allowance
       }
 }
 
