@@ -4,20 +4,24 @@ const transcript = """
   Playing from 00:00:00:00 to 00:00:20:00
     lights: house
     sound: silent
-    lift: down
+    lift: going down
     lights: amber
-  Playing from 00:01:50:00 to 00:02:10:00
+    lift: down
+  Playing from 00:01:50:00 to 00:02:02:00
     lights: blackout
     sound: thunder
-    lift: up
+    lift: going up
     lights: sunrise
     sound: gulls
   Playing from 00:00:55:00 to 00:01:05:00
+    lift: braking
     lights: amber
     sound: silent
-    lift: down
+    lift: halted
+    lift: going down
     lights: strobe
     sound: thunder
+    lift: down
   """
 
 test "the rehearsal plays, skips a scene and goes back to it" {
