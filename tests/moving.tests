@@ -210,6 +210,19 @@ test "stopping a scope that isn't moving does nothing" {
   })
 }
 
+test "stopping a scope that was added after the player was made does nothing" {
+  timecue.session(() => {
+    var show = Show.new()
+    _ = show.add_moving_scope(() => usual_lift.move_to("down"))
+    var player = Player.new(show)
+    added = show.add_moving_scope(() => usual_revolve.move_to("front"))
+    Diary.set_clock(0s)
+    player.jump_to(0s)
+    player.stop_move(added)
+    expect Diary.take_log() == "start down (0s)"
+  })
+}
+
 // Stopping the lift leaves 1.25 s, and stopping the revolve adds 2.5 s.
 test "a stop adds to what's left of the allowance, unless that has lapsed" {
   (pause, longest) = each((500ms, 4.25s), (501ms, 3s))
