@@ -1,7 +1,8 @@
 # Notes
 
 ## Open questions about the spec
-None.
+- **Should an interrupted host's call wait for a long brake?** It can't: Stet lets a package wait only 5 s once its caller is canceled or past a deadline. Past that, rule 10 is kept by having the new move wait by itself. Each scope's moves still start once and in order, but other scopes' actions may run ahead, which limits the order in rule 2. Such a waiting move starts even after a stop by hand, and is told to stop at once. Dropping it instead would lose a cue.
+- **Can a whole session be canceled while a move needs over 5 s to brake?** Not safely: Stet cuts short a package's work 5 s after a cancel from outside, and starts no more moves. README.md says to keep deadlines inside the session.
 
 ## Rules that must always hold
 1. After any jump, each scope is recalled once, to its latest cue at or before the new position, or to its starting state if it has none.
@@ -28,3 +29,5 @@ None.
 - Starting a move counts toward the allowance as running an action does, and so does waiting for one to stop. Time that it runs on after the call doesn't.
 - The host can ask which scopes are moving, in the order that they were added.
 - The host can stop one scope's move or all of them, and waits until they've ended. That recalls nothing and keeps the position. It counts toward the allowance as a call that ran an action, unless it found no move running.
+- Stopping a scope that the player's show doesn't have does nothing, like any stop that finds no move.
+- A move that panics before its first wait, or between hearing of a stop and its next wait, panics the player's call, as an ordinary action does. Any other panic ends just that move.
