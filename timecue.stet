@@ -113,6 +113,7 @@ pub fn Player.moving_scopes(self) -> List<ScopeId> uses tasks { @moves.running()
 // as it was left until its next recall.
 pub fn Player.stop_move(edit self, scope: ScopeId) uses Clock, tasks {
   claim @is_after_a_stop(old self)
+  claim before Moves.stop { Clock.monotonic called }
   claim never uses Moves.start
   claim never uses Show.run
 
@@ -123,6 +124,7 @@ pub fn Player.stop_move(edit self, scope: ScopeId) uses Clock, tasks {
 // Tells every running move to stop, as a jump does, and returns once they've ended.
 pub fn Player.stop_all_moves(edit self) uses Clock, tasks {
   claim @is_after_a_stop(old self)
+  claim before Moves.stop { Clock.monotonic called }
   claim never uses Moves.start
   claim never uses Show.run
 
