@@ -1,6 +1,7 @@
 #!/bin/sh
-# Stet only limits a package's code where a program has imported it, so the other tests can't see
-# those limits. This adds the package as README.md says, and stops a move that brakes for over 5 s.
+# Stet only limits a package's code where a program has imported it, so tests that are run here
+# can't see those limits. This adds the package to a new program as README.md says, and tries it
+# there.
 set -eu
 
 package=$PWD
@@ -11,6 +12,13 @@ cd "$host"
 stet new . tool empty >/dev/null
 stet add "$package" shows/timecue >/dev/null
 echo "  may use Clock, tasks" >>package.stet
+
+for name in diary unstoppable; do
+  sed 's|^import timecue|import shows/timecue|' "$package/tests/$name.tests" >"src/$name.tests"
+done
+stet test src
+
+# In real time, a move brakes for over 5 s.
 cat >src/main.stet <<'END'
 import shows/timecue { Player, Show }
 import tasks

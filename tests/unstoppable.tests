@@ -1,0 +1,109 @@
+// Plays a show whose revolve can't be stopped part-way. Times are since it began to turn.
+
+import tasks
+import timecue { Player, ScopeId, Show }
+import ./diary { Diary, Entries }
+
+with Diary = Entries {}
+
+fn turn_to_side(heeds_stop: Bool) {
+  Diary.note("start side")
+  if not heeds_stop {
+    end = tasks.uncanceled(forever, () => tasks.sleep(8s))
+    Diary.note(if end is :woke { "reach side" } else { "cut short" })
+  } else if tasks.sleep(8s) is not :woke {
+    Diary.note("brake side")
+    end = tasks.uncanceled(forever, () => tasks.sleep(8s))
+    Diary.note(if end is :woke { "halt side" } else { "cut short" })
+  }
+}
+
+type Theatre { player: Player, revolve: ScopeId }
+
+// Jumps to 9.96 s, and gives the reading that starts the turn.
+fn Theatre.new(heeds_stop: Bool = false) -> Theatre {
+  var show = Show.new()
+  _ = show.add_scope(() => Diary.note("dark"))
+  revolve = show.add_moving_scope(() => Diary.note("start front"))
+  show.attach(show.add_cue(10s), revolve, () => turn_to_side(heeds_stop))
+  show.attach(show.add_cue(11s), revolve, () => Diary.note("start back"))
+
+  var player = Player.new(show)
+  Diary.set_clock(0s)
+  player.jump_to(9.96s)
+  player.follow(10s)
+  expect Diary.take_log() == "dark (0s), start front (0s), start side (0s)"
+  Theatre { player, revolve }
+}
+
+test "a rewind waits for the revolve to finish its turn" {
+  timecue.session(() => {
+    var theatre = Theatre.new()
+    _ = tasks.sleep(400ms)
+    theatre.player.follow(5s)
+    expect Diary.take_log() == "dark (400ms), reach side (8s), start front (8s)"
+    expect Diary.now() == 8s
+  })
+}
+
+test "the wait for the revolve adds to the allowance" {
+  (position, expected) = each(
+    (15s, "start side (8s), reach side (16s), start back (16s)"),
+    (15s + 1us, "dark (8s), start back (8s)"),
+  )
+  timecue.session(() => {
+    var theatre = Theatre.new()
+    _ = tasks.sleep(400ms)
+    theatre.player.follow(5s)
+    _ = Diary.take_log()
+    theatre.player.follow(position)
+    expect Diary.take_log() == expected
+  })
+}
+
+test "the next cue waits for the revolve to finish its turn" {
+  timecue.session(() => {
+    var theatre = Theatre.new()
+    for frame in 1..=25 {
+      expect Diary.take_log() == ""
+      _ = tasks.sleep(40ms)
+      theatre.player.follow(10s + frame * 40ms)
+    }
+
+    expect Diary.take_log() == "reach side (8s), start back (8s)"
+  })
+}
+
+test "a stop by hand returns once the revolve has finished its turn" {
+  timecue.session(() => {
+    var theatre = Theatre.new()
+    _ = tasks.sleep(400ms)
+    if each(true, false) {
+      theatre.player.stop_move(theatre.revolve)
+    } else {
+      theatre.player.stop_all_moves()
+    }
+
+    expect Diary.take_log() == "reach side (8s)" and Diary.now() == 8s
+    expect theatre.player.moving_scopes() == [] and theatre.player.position == 10s
+  })
+}
+
+test "a jump late in the turn waits for the rest of it" {
+  timecue.session(() => {
+    var theatre = Theatre.new()
+    _ = tasks.sleep(3.4s)
+    theatre.player.jump_to(5s)
+    expect Diary.take_log() == "dark (3.4s), reach side (8s), start front (8s)"
+  })
+}
+
+test "a revolve that heeds the stop brakes in full" {
+  timecue.session(() => {
+    var theatre = Theatre.new(heeds_stop: true)
+    _ = tasks.sleep(400ms)
+    theatre.player.follow(5s)
+    expect Diary.take_log()
+      == "brake side (400ms), dark (400ms), halt side (8.4s), start front (8.4s)"
+  })
+}
