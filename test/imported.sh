@@ -1,7 +1,7 @@
 #!/bin/sh
 # Stet only limits a package's code where a program has imported it, so tests that are run here
-# can't see those limits. This adds the package to a new program as README.md says, and tries it
-# there.
+# can't see those limits. This adds the package to a new program as README.md says, and runs all of
+# tests/ again there.
 set -eu
 
 package=$PWD
@@ -13,8 +13,8 @@ stet new . tool empty >/dev/null
 stet add "$package" shows/timecue >/dev/null
 echo "  may use Clock, tasks" >>package.stet
 
-for name in diary unstoppable; do
-  sed 's|^import timecue|import shows/timecue|' "$package/tests/$name.tests" >"src/$name.tests"
+for file in "$package"/tests/*.tests; do
+  sed 's|^import timecue|import shows/timecue|' "$file" >"src/${file##*/}"
 done
 stet test src
 

@@ -10,21 +10,23 @@ type Unit = Int where 0 <= it <= 2
 type Second = Int where 0 <= it <= 8
 type Wait = Int where 0 <= it <= 7
 type Nudge = Int where -1 <= it <= 4
+type Kind = ordinary | brakes | ignores_stop
 
 // Each unit is a scope. Its states are its cues' numbers from 1, and 0 is the starting state.
-data Machine { is_moving: Bool, travel: Wait, braking: Wait }
+data Machine { kind: Kind, travel: Wait, braking: Wait }
 data ModelCue { at: Second, unit: Unit }
 data Rig { machines: [Machine; 3], cues: List<ModelCue> }
 type Call = nudge(Nudge) | jump_to(Second) | stop(Unit) | stop_all | pause(Wait)
 
 // What the machinery sees. A unit's state is none from when it sets off until it arrives.
-shared port Floor = Units { set_off, brake, end, take_log, state_of }
+shared port Floor = Units { set_off, brake, cut_short, end, take_log, state_of }
 
 type Units {
   log: List<Text> = [],
   is_busy: [Bool; 3] = [false; 3],
   states: [Int?; 3] = [none; 3],
   overlaps: Int = 0,
+  cuts: Int = 0,
 }
 
 fn Units.set_off(edit self, unit: Unit, state: Int) {
@@ -35,6 +37,7 @@ fn Units.set_off(edit self, unit: Unit, state: Int) {
 }
 
 fn Units.brake(edit self, unit: Unit) { @log.push("{unit} brakes") }
+fn Units.cut_short(edit self) { @cuts += 1 }
 
 fn Units.end(edit self, unit: Unit, state: Int?) {
   @is_busy[unit] = false
@@ -46,15 +49,21 @@ fn Units.state_of(self, unit: Unit) -> Int? { @states[unit] }
 
 with Floor = Units {}
 
+fn wait_in_full(time: Duration) {
+  if tasks.uncanceled(forever, () => Timer.sleep(time)) is not :woke { Floor.cut_short() }
+}
+
 fn travel(unit: Unit, state: Int, machine: Machine, extra: Duration) {
   Floor.set_off(unit, state)
-  if not machine.is_moving {
-    _ = tasks.uncanceled(forever, () => Timer.sleep(machine.travel * 1s))
-  } else if Timer.sleep(machine.travel * 1s + extra) is not :woke {
-    Floor.brake(unit)
-    _ = tasks.uncanceled(forever, () => Timer.sleep(machine.braking * 1s + extra * 2))
-    Floor.end(unit, none)
-    return
+  match machine.kind {
+    :ordinary => wait_in_full(machine.travel * 1s)
+    :ignores_stop => wait_in_full(machine.travel * 1s + extra * 2)
+    :brakes => if Timer.sleep(machine.travel * 1s + extra) is not :woke {
+      Floor.brake(unit)
+      wait_in_full(machine.braking * 1s + extra * 2)
+      Floor.end(unit, none)
+      return
+    }
   }
 
   Floor.end(unit, state)
@@ -62,18 +71,16 @@ fn travel(unit: Unit, state: Int, machine: Machine, extra: Duration) {
 
 type Host { player: Player, scopes: List<ScopeId> }
 
-// Each move takes `extra` longer than its machine says to arrive, and twice that longer to brake.
+// Each move takes `extra` longer than its machine says to arrive, and twice that longer to brake
+// or to arrive if it ignores the stop.
 fn Host.new(rig: Rig, extra: Duration, longest_step: Duration) -> Host {
   var show = Show.new(), scopes = List<ScopeId>()
   for unit in 0..3 {
     machine = rig.machines[unit]
-    scopes.push(
-      if machine.is_moving {
-        show.add_moving_scope(() => travel(unit, 0, machine, extra))
-      } else {
-        show.add_scope(() => travel(unit, 0, machine, extra))
-      }
-    )
+    scopes.push(match machine.kind {
+      :ordinary => show.add_scope(() => travel(unit, 0, machine, extra))
+      :brakes | :ignores_stop => show.add_moving_scope(() => travel(unit, 0, machine, extra))
+    })
   }
 
   for index, ModelCue { at, unit } in rig.cues {
@@ -122,16 +129,19 @@ type Model {
   log: List<Text> = [],
 }
 
-// With this much extra, moves arrive on odd milliseconds and are stopped on even ones, so there are
-// no ties. Braking always takes time too, since a test's clock ticks by itself after some 8,000
-// task switches in one instant.
+// With this much extra, moves that brake arrive on odd milliseconds and are stopped on even ones,
+// so there are no ties. Braking always takes time too, since a test's clock ticks by itself after
+// some 8,000 task switches in one instant.
 const tick = 1ms
 const step_limit = 1s
 
 fn Model.moving(self) -> List<Int> { [0, 1, 2].filter(unit => @ends[unit] > @now) }
 
 fn Model.tell(edit self, unit: Unit) {
-  if @ends[unit] <= @now or @is_braking[unit] { return }
+  if @ends[unit] <= @now or @is_braking[unit] or @rig.machines[unit].kind is :ignores_stop {
+    return
+  }
+
   @log.push("{unit} brakes")
   @is_braking[unit] = true
   @ends[unit] = @now + @rig.machines[unit].braking * 1s + tick * 2
@@ -146,11 +156,11 @@ fn Model.recall(edit self, unit: Unit, state: Int) {
   @stop([unit])
   @log.push("{unit} starts {state}")
   machine = @rig.machines[unit]
-  if machine.is_moving {
-    @ends[unit] = @now + machine.travel * 1s + tick
-    @is_braking[unit] = false
-  } else {
-    @now += machine.travel * 1s
+  @is_braking[unit] = false
+  match machine.kind {
+    :ordinary => @now += machine.travel * 1s
+    :brakes => @ends[unit] = @now + machine.travel * 1s + tick
+    :ignores_stop => @ends[unit] = @now + machine.travel * 1s + tick * 2
   }
 }
 
@@ -179,7 +189,8 @@ fn Model.make(edit self, call: Call) {
     :pause(seconds) => @now += seconds * 1s
   }
 
-  if not @log.is_empty() {
+  found_a_move = call is :stop(_) | :stop_all and @now > started
+  if not @log.is_empty() or found_a_move {
     @allowance += (@now - started) * 5 / 4
     @last_acted = @now
   }
@@ -212,6 +223,11 @@ fn expect_no_harm(rig: Rig, calls: [TimedCall]) {
       time = limit.map(seconds => seconds * 1s) else forever
       from = host.player.position
       _ = tasks.within(time, () => host.make(call))
+
+      // Unless the host was late, it's safe to step on whatever it has stopped.
+      if limit is none and call is :stop(unit) { expect not Floor.is_busy[unit] }
+      if limit is none and call is :stop_all { expect Floor.is_busy == [false; 3] }
+
       match call {
         :nudge(step) if from is some(second) and step >= 0 =>
           starts += rig.played(second.seconds(), second.seconds() + step).size
@@ -228,7 +244,7 @@ fn expect_no_harm(rig: Rig, calls: [TimedCall]) {
     host.player.position
   })
 
-  expect Floor.overlaps == 0 and Floor.is_busy == [false; 3]
+  expect Floor.overlaps == 0 and Floor.cuts == 0 and Floor.is_busy == [false; 3]
   expect Floor.log.count(event => event.contains("starts")) == starts
   for unit in 0..3 {
     if position is some(at) and not was_stopped[unit] {
@@ -247,9 +263,9 @@ test "no unit has two moves at once or loses one, and the stage ends up right" (
 test "nor does any order of the tasks do harm" {
   rig = Rig {
     machines: [
-      Machine { is_moving: true, travel: 1, braking: 1 },
-      Machine { is_moving: true, travel: 2, braking: 0 },
-      Machine { is_moving: true, travel: 7, braking: 6 },
+      Machine { kind: :brakes, travel: 1, braking: 1 },
+      Machine { kind: :brakes, travel: 2, braking: 0 },
+      Machine { kind: each(Kind.brakes, :ignores_stop), travel: 7, braking: 6 },
     ],
     cues: [ModelCue { at: 1, unit: 0 }, ModelCue { at: 1, unit: 2 }, ModelCue { at: 2, unit: 2 }],
   }
