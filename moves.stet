@@ -46,8 +46,9 @@ internal fn Moves.stop(self, scopes: [ScopeId]) -> Bool uses tasks {
 // cut its braking short, since a package's runs only get 5 s after a stop.
 internal type Move { run: Run, tell_to_stop: later fn() }
 
-// Holds `Move.start`. The prover won't try a claim about the calls of a function that starts or
-// wakes a run. So the player does both by stored functions, which it treats as it does an action.
+// Holds `Move.start` or `Move.start_unstoppable`. The prover won't try a claim about the calls of a
+// function that starts or wakes a run. So the player does both by stored functions, which it treats
+// as it does an action.
 internal type Launcher = later fn(Action, Run?) -> Move
 
 internal fn Move.start(action: Action, replaced: Run?) -> Move uses tasks {
@@ -60,6 +61,17 @@ internal fn Move.start(action: Action, replaced: Run?) -> Move uses tasks {
 
   // Opening the gate returns once the move has heard, and has ended or has to wait.
   Move { run, tell_to_stop: () => stop.open() }
+}
+
+// Starts a move that's never told to stop. It couldn't ignore that by itself, since in a package's
+// scope, Stet ends a `tasks.uncanceled` 5 s after a cancel that comes during it.
+internal fn Move.start_unstoppable(action: Action, replaced: Run?) -> Move uses tasks {
+  run = runs.start(() => {
+    if replaced is some(earlier) and earlier.is_running() { earlier.wait() }
+    action()
+  })
+
+  Move { run, tell_to_stop: () => {} }
 }
 
 // Waits for the run to end. Returns whether the gate was opened meanwhile, since a gate forgets.

@@ -61,10 +61,15 @@ pub fn Show.add_scope(edit self, take start: Action) -> ScopeId {
 
 // Adds a scope whose actions, `start` included, are moves. A move runs beside later cues from its
 // first wait, and is told to stop when it's replaced (see README.md).
-pub fn Show.add_moving_scope(edit self, take start: Action) -> ScopeId uses tasks {
+//
+// If `can_stop` is false, none of the scope's moves is told to stop. Each runs to its end, and the
+// player waits for that wherever it would have waited for the move to brake.
+pub fn Show.add_moving_scope(edit self, take start: Action, can_stop: Bool = true) -> ScopeId
+    uses tasks {
   claim @has_added_scope(old self, result, old start) and @is_moving(result)
 
-  @scopes.add(Scope { start, launcher: Move.start })
+  launcher: Launcher = if can_stop { Move.start } else { Move.start_unstoppable }
+  @scopes.add(Scope { start, launcher })
 }
 
 // Adds a cue at a position on the timecode. Cues can be added in any order.

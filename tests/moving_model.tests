@@ -57,7 +57,9 @@ fn travel(unit: Unit, state: Int, machine: Machine, extra: Duration) {
   Floor.set_off(unit, state)
   match machine.kind {
     :ordinary => wait_in_full(machine.travel * 1s)
-    :ignores_stop => wait_in_full(machine.travel * 1s + extra * 2)
+    :ignores_stop => if Timer.sleep(machine.travel * 1s + extra * 2) is not :woke {
+      Floor.cut_short()
+    }
     :brakes => if Timer.sleep(machine.travel * 1s + extra) is not :woke {
       Floor.brake(unit)
       wait_in_full(machine.braking * 1s + extra * 2)
@@ -79,7 +81,8 @@ fn Host.new(rig: Rig, extra: Duration, longest_step: Duration) -> Host {
     machine = rig.machines[unit]
     scopes.push(match machine.kind {
       :ordinary => show.add_scope(() => travel(unit, 0, machine, extra))
-      :brakes | :ignores_stop => show.add_moving_scope(() => travel(unit, 0, machine, extra))
+      :brakes => show.add_moving_scope(() => travel(unit, 0, machine, extra))
+      :ignores_stop => show.add_moving_scope(() => travel(unit, 0, machine, extra), can_stop: false)
     })
   }
 

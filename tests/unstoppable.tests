@@ -8,13 +8,14 @@ with Diary = Entries {}
 
 fn turn_to_side(heeds_stop: Bool) {
   Diary.note("start side")
-  if not heeds_stop {
-    end = tasks.uncanceled(forever, () => tasks.sleep(8s))
-    Diary.note(if end is :woke { "reach side" } else { "cut short" })
-  } else if tasks.sleep(8s) is not :woke {
+  if tasks.sleep(8s) is :woke {
+    Diary.note("reach side")
+  } else if heeds_stop {
     Diary.note("brake side")
     end = tasks.uncanceled(forever, () => tasks.sleep(8s))
     Diary.note(if end is :woke { "halt side" } else { "cut short" })
+  } else {
+    Diary.note("cut short")
   }
 }
 
@@ -24,7 +25,7 @@ type Theatre { player: Player, revolve: ScopeId }
 fn Theatre.new(heeds_stop: Bool = false) -> Theatre {
   var show = Show.new()
   _ = show.add_scope(() => Diary.note("dark"))
-  revolve = show.add_moving_scope(() => Diary.note("start front"))
+  revolve = show.add_moving_scope(() => Diary.note("start front"), can_stop: heeds_stop)
   show.attach(show.add_cue(10s), revolve, () => turn_to_side(heeds_stop))
   show.attach(show.add_cue(11s), revolve, () => Diary.note("start back"))
 
