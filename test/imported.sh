@@ -16,9 +16,39 @@ echo "  may use Clock, tasks" >>package.stet
 for file in "$package"/tests/*.tests; do
   sed 's|^import timecue|import shows/timecue|' "$file" >"src/${file##*/}"
 done
+
+# What README.md says of a move that shields itself in a scope that can stop.
+cat >src/shielded.tests <<'END'
+import runs
+import shows/timecue { Action, Player, Show }
+import tasks
+
+fn turn_shielded() { _ = tasks.uncanceled(forever, () => tasks.sleep(8s)) }
+
+fn brake_in_a_task() {
+  tasks.each_index(2, f: _ => if tasks.sleep(1m) is not :woke { turn_shielded() })
+}
+
+// Tells the move to stop after 0.4 s, and returns how long it ran.
+fn running_time(take move: Action) -> Duration {
+  var show = Show.new()
+  _ = show.add_moving_scope(move)
+  var player = Player.new(show)
+  start = Clock.monotonic()
+  player.follow(0s)
+  _ = tasks.sleep(400ms)
+  player.stop_all_moves()
+  Clock.monotonic() - start
+}
+
+expect timecue.session(() => running_time(turn_shielded)) == 5.4s
+expect timecue.session(() => running_time(brake_in_a_task)) == 5.4s
+expect runs.scope(() => running_time(turn_shielded)) == 8s
+expect runs.scope(() => running_time(brake_in_a_task)) == 8.4s
+END
 stet test src
 
-# In real time, a move brakes for over 5 s.
+# In real time, one move brakes for over 5 s after a stop, and another turns on for longer still.
 cat >src/main.stet <<'END'
 import shows/timecue { Player, Show }
 import tasks
@@ -32,13 +62,16 @@ fn main() {
   timecue.session(() => {
     var show = Show.new()
     lift = show.add_moving_scope(move_lift)
+    _ = show.add_moving_scope(() => Console.print("turning: {tasks.sleep(10s)}"), can_stop: false)
     var player = Player.new(show)
     player.follow(0s)
     player.stop_move(lift)
+    Console.print("moving: {player.moving_scopes().size}")
+    player.stop_all_moves()
     Console.print("moving: {player.moving_scopes().size}")
   })
 }
 END
 
 stet run src/main.stet >printed
-printf 'braking: woke\nmoving: 0\n' | diff - printed
+printf 'braking: woke\nmoving: 1\nturning: woke\nmoving: 0\n' | diff - printed

@@ -108,3 +108,60 @@ test "a revolve that heeds the stop brakes in full" {
       == "brake side (400ms), dark (400ms), halt side (8.4s), start front (8.4s)"
   })
 }
+
+// Starts a turn that takes a day. Its next move ends at once.
+fn start_a_long_turn(is_shielded: Bool = false) -> Player {
+  var show = Show.new()
+  revolve = show.add_moving_scope(can_stop: false, start: () => {
+    end = if is_shielded {
+      tasks.uncanceled(forever, () => tasks.sleep(24h))
+    } else {
+      tasks.sleep(24h)
+    }
+
+    Diary.note(if end is :woke { "reach front" } else { "cut short" })
+  })
+
+  show.attach(show.add_cue(10s), revolve, () => Diary.note("start side"))
+  var player = Player.new(show)
+  Diary.set_clock(0s)
+  player.jump_to(0s)
+  player
+}
+
+test "a starting move runs to its end too, however long, and whether or not it's shielded" {
+  is_shielded = each(true, false)
+  timecue.session(() => {
+    var player = start_a_long_turn(is_shielded)
+    player.jump_to(10s)
+    expect Diary.take_log() == "reach front ({24h}), start side ({24h})"
+  })
+}
+
+test "a late host stops waiting, but the turn goes on and its replacement waits for it" {
+  timecue.session(() => {
+    var player = start_a_long_turn()
+    _ = tasks.within(1s, () => {
+      player.jump_to(10s)
+      player.stop_all_moves()
+    })
+
+    expect Diary.take_log() == "" and Diary.now() == 6s
+    expect player.moving_scopes().size == 1
+  })
+
+  expect Diary.take_log() == "reach front ({24h}), start side ({24h})"
+}
+
+test "a late host waits in full if it shields its call" {
+  timecue.session(() => {
+    var player = start_a_long_turn()
+    _ = tasks.within(each(0s, 1s), () => tasks.uncanceled(forever, () => player.stop_all_moves()))
+    expect Diary.take_log() == "reach front ({24h})"
+  })
+}
+
+test "a session that's canceled stops even a move that can't stop" {
+  _ = tasks.within(1s, () => timecue.session(() => _ = start_a_long_turn()))
+  expect Diary.take_log() == "cut short (1s)"
+}
