@@ -1,12 +1,11 @@
 # Notes
 
 ## Open questions about the spec
-- **Should an interrupted host's call wait for a long brake?** It can't: Stet lets a package wait only 5 s once its caller is canceled or past a deadline. Past that, rule 10 is kept by having the new move wait by itself. Each scope's moves still start once and in order, but other scopes' actions may run ahead, which limits the order in rule 2. Such a waiting move starts even after a stop by hand, and is told to stop at once. Dropping it instead would lose a cue.
-- **Can a whole session be canceled while a move needs over 5 s to brake?** Not safely: Stet cuts short a package's work 5 s after a cancel from outside, and starts no more moves. README.md says to keep deadlines inside the session.
+None.
 
 ## Rules that must always hold
 1. After any jump, each scope is recalled once, to its latest cue at or before the new position, or to its starting state if it has none.
-2. In continuous play, every cue's recall runs exactly once, in timecode order.
+2. In continuous play, every cue's recall runs exactly once, in timecode order. If the host's call is canceled or late, other scopes' actions may run ahead of a move that's waiting for its turn.
 3. A cue that a jump skipped doesn't run separately as play goes on.
 4. A backward jump restores earlier values, just as a forward one does.
 5. Nothing is ever recalled from a cue that the timecode hasn't reached.
@@ -15,7 +14,9 @@
 8. A step longer than `longest_step` plus the allowance is always a jump, and its skipped cues don't run separately.
 9. Text that's marked as drop-frame is never given a position at a rate that doesn't drop.
 10. A player never has two moves running for one scope, so a replaced move never acts after its replacement starts.
-11. A move holds up the player only until its first wait, and while it's stopping.
+11. A move holds up the player only until its first wait, and while a cue, a jump or a stop by hand waits for it to end.
+12. In a program that imports the package, a move of a scope with `can_stop: false` runs to its end, however long that takes, unless the whole session is canceled.
+13. Its replacement doesn't start before then, and a stop by hand doesn't return, unless the host's own call is canceled or late.
 
 ## Other rules
 - Times may be negative, as in a pre-roll.
@@ -25,7 +26,7 @@
 - Every action of a moving scope is a move. It starts where an ordinary action would run, and runs on by itself from its first wait. A session waits for it.
 - A move that's told to stop learns of it in its wait, and counts as running until it has ended.
 - In play, a cue stops its scope's move, waits for it to end, and starts its own, even if the same reading then replaces that.
-- A jump first tells every move to stop, in the order of the scopes. Each recall then waits only for its own scope's move, and starts afresh.
+- A jump first tells every move that can stop to do so, in the order of the scopes. Each recall then waits only for its own scope's move, and starts afresh.
 - Starting a move counts toward the allowance as running an action does, and so does waiting for one to stop. Time that it runs on after the call doesn't.
 - The host can ask which scopes are moving, in the order that they were added.
 - The host can stop one scope's move or all of them, and waits until they've ended. That recalls nothing and keeps the position. It counts toward the allowance as a call that ran an action, unless it found no move running.
