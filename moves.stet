@@ -42,8 +42,8 @@ internal fn Moves.stop(self, scopes: [ScopeId]) -> Bool uses tasks {
   not found.is_empty()
 }
 
-// A move is told to stop by opening its gate, which wins a race against it. Stopping its run would
-// cut its braking short, since a package's runs only get 5 s after a stop.
+// A move that can stop is told to by opening its gate, which wins a race against it. Stopping its
+// run would cut its braking short, since a package's runs only get 5 s after a stop.
 internal type Move { run: Run, tell_to_stop: later fn() }
 
 // Holds `Move.start` or `Move.start_unstoppable`. The prover won't try a claim about the calls of a

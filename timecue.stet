@@ -87,7 +87,7 @@ pub fn Player.follow(edit self, position: Duration) uses Clock, tasks {
 }
 
 // Moves to a position, forward or back, and recalls each scope once: to its latest cue at or before
-// that position, or to its starting state if it has none. Every running move is first told to stop.
+// that position, or to its starting state if it has none. Moves that can stop are first told to.
 pub fn Player.jump_to(edit self, position: Duration) uses Clock, tasks {
   claim @position == position and @has_same_setup_as(old self)
   claim before Player.carry_out(_, _, plan) { plan == (old @timeline.show).merged_recall(position) }
