@@ -1,7 +1,7 @@
 # Notes
 
 ## Open questions about the spec
-None.
+- **Should slips that add up to more than the jitter tolerance be a jump?** The ticket measures a slip "from one reading to the next". By that, a rewind made a frame at a time would be jitter however far it went: nothing would be restored, and no cue would run as the scene was played again. That breaks rules 2, 4 and 6, so a slip is measured from the player's position. With 80 ms, the readings 10, 9.96, 9.92, 9.88 jump at the last. The two ways only differ when a reading slips again before the readings have caught up, and ends more than the tolerance behind.
 
 ## Rules that must always hold
 1. After any jump, each scope is recalled once, to its latest cue at or before the new position, or to its starting state if it has none.
@@ -10,13 +10,15 @@ None.
 4. A backward jump restores earlier values, just as a forward one does.
 5. Nothing is ever recalled from a cue that the timecode hasn't reached.
 6. Once the moves have ended, the stage is the same at a position, whether it was played to or jumped to, unless the host stopped one by hand.
-7. In steady play at up to 125% speed, every cue's recall runs exactly once and in order, however slow the actions are, and whichever readings are lost while they run, so long as the host then carries on at once, with a reading within `longest_step`.
-8. A step longer than `longest_step` plus the allowance is always a jump, and its skipped cues don't run separately.
+7. In steady play at up to 125% speed, every cue's recall runs exactly once and in order, however slow the actions are, and whichever readings are lost while they run, so long as the host then carries on at once, with a fresh reading within `longest_step`. A slip isn't fresh.
+8. A step forward from the position that's longer than `longest_step` plus the allowance is always a jump, and its skipped cues don't run separately.
 9. Text that's marked as drop-frame is never given a position at a rate that doesn't drop.
 10. A player never has two moves running for one scope, so a replaced move never acts after its replacement starts.
 11. A move holds up the player only until its first wait, and while a cue, a jump or a stop by hand waits for it to end.
 12. In a program that imports the package, a move of a scope with `can_stop: false` runs to its end, however long that takes, unless the whole session is canceled.
 13. Its replacement doesn't start before then, and a stop by hand doesn't return, unless the host's own call is canceled or late.
+14. In steady play, a single slip within the jitter tolerance never runs an action or stops a move, and the same cues run in the same order as they would without it.
+15. After a reading, the position is never more than the jitter tolerance ahead of it. So with no tolerance, which is the default, every step backward is a jump.
 
 ## Other rules
 - Times may be negative, as in a pre-roll.
@@ -32,3 +34,6 @@ None.
 - The host can stop one scope's move or all of them, and waits until they've ended. That recalls nothing and keeps the position. It counts toward the allowance as a call that ran an action, unless it found no move running.
 - Stopping a scope that the player's show doesn't have does nothing, like any stop that finds no move.
 - A move that panics before its first wait, or between hearing of a stop and its next wait, panics the player's call, as an ordinary action does. Any other panic ends just that move.
+- A reading that's behind the position by no more than the jitter tolerance is jitter, even straight after a jump. It recalls nothing, tells no move to stop and keeps the position. A reported jump and the first reading are never jitter.
+- Nothing runs while the readings catch up, and the step of the one that passes the position is measured from the position.
+- Jitter and catching up don't use the allowance, clear it, or keep it from lapsing.
