@@ -1,4 +1,4 @@
-// Tells continuous play from a jump.
+// Tells continuous play and jitter from a jump.
 
 pub type Step = Duration where it >= 0s
 
@@ -33,4 +33,12 @@ internal fn is_continuous(step: Duration, longest_step: Step, allowance: Step) -
   }
 
   0s <= step <= longest_step + allowance
+}
+
+// Whether a reading has only slipped behind the player's position. If this were measured from the
+// reading before, a rewind that's made a frame at a time would never be a jump.
+internal fn is_jitter(reading: Duration, position: Duration, tolerance: Step) -> Bool {
+  claim result == (0 < position.micros() - reading.micros() <= tolerance.micros())
+
+  position - tolerance <= reading < position
 }

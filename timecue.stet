@@ -6,7 +6,7 @@ pub module
 must only panic explicitly
 
 import runs
-import ./continuity { Allowance, allowance_for, is_continuous }
+import ./continuity { Allowance, allowance_for, is_continuous, is_jitter }
 import ./moves { Moves }
 import ./show as shows { Recall }
 import ./timeline { Timeline }
@@ -30,10 +30,11 @@ pub fn session<R: Owned, E>(body: scope fn() -> R fails E) -> R fails E uses tas
 pub unique type Player {
   internal readonly timeline: Timeline,
   internal readonly longest_step: Step,
+  internal readonly jitter_tolerance: Step,
   internal readonly allowance: Allowance,
   moves: Moves = Moves.new(),
 
-  // The latest position on the timecode, or none before the first.
+  // The latest position on the timecode, or none before the first. Jitter doesn't move it back.
   pub readonly position: Duration? = none,
 }
 
@@ -41,21 +42,31 @@ pub unique type Player {
 //
 // `longest_step` is the furthest that the timecode moves between two readings in continuous play.
 // If you call `jump_to` for every jump yourself, pass `forever`.
-pub fn Player.new(take show: Show, longest_step: Step = 500ms) -> Player uses nothing {
+//
+// `jitter_tolerance` is the furthest that a reading may slip behind the position and not be a jump.
+pub fn Player.new(
+  take show: Show,
+  longest_step: Step = 500ms,
+  jitter_tolerance: Step = 0s,
+) -> Player uses nothing {
   claim identical(result.timeline.show, old show) and result.longest_step == longest_step
+  claim result.jitter_tolerance == jitter_tolerance
   claim result.position is none and result.allowance.amount == 0s
 
   allowance = Allowance { amount: 0s, since: MonotonicTime.distant_past() }
-  Player { timeline: Timeline.new(show), longest_step, allowance }
+  Player { timeline: Timeline.new(show), longest_step, jitter_tolerance, allowance }
 }
 
 // Takes the next reading of the timecode. In continuous play, it runs the actions of the cues that
-// have been reached since the last one. The first reading is a jump, as is any step backward and a
-// step forward of more than `longest_step` plus the allowance for slow actions (see README.md).
+// have been reached since the last one. The first reading is a jump. So is one that's more than
+// `jitter_tolerance` behind the position, or ahead of it by more than `longest_step` plus the
+// allowance for slow actions (see README.md).
 pub fn Player.follow(edit self, position: Duration) uses Clock, tasks {
-  claim @position == position and @has_same_setup_as(old self)
+  spec target = (old self).without_jitter(position)
+
+  claim @position == target and @has_same_setup_as(old self)
   claim before Player.carry_out(_, _, plan) {
-    last Clock.monotonic returned now and plan == (old self).plan_for(position, now).0
+    last Clock.monotonic returned now and plan == (old self).plan_for(target, now).0
   }
 
   claim Player.carry_out.calls.size == 1
@@ -63,7 +74,7 @@ pub fn Player.follow(edit self, position: Duration) uses Clock, tasks {
   claim never uses Show.perform except [Show.run]
   claim before Show.run(_, recall) { not is_early(old @timeline.show, recall, position) }
   claim first_clock_reading() is some(now)
-    and @has_allowance_after(old self, (old self).plan_for(position, now).1)
+    and @has_allowance_after(old self, (old self).plan_for(target, now).1)
 
   claim before Show.merged_recall { Clock.monotonic called }
   claim before Timeline.due { Clock.monotonic called }
@@ -73,7 +84,7 @@ pub fn Player.follow(edit self, position: Duration) uses Clock, tasks {
   claim before Moves.tell_all_to_stop { Player.carry_out never called }
   claim before Player.carry_out {
     last Clock.monotonic returned now
-      and (Moves.tell_all_to_stop returned _) == (old self).plan_for(position, now).2
+      and (Moves.tell_all_to_stop returned _) == (old self).plan_for(target, now).2
   }
 
   // What ran is the plan, in the form that the laws in proved_runs.stet need.
@@ -81,9 +92,10 @@ pub fn Player.follow(edit self, position: Duration) uses Clock, tasks {
     and every recall: Recall { (Show.run(_, recall) called) == plan.has(recall) }
 
   started = Clock.monotonic()
-  (plan, unused, is_jump) = @plan_for(position, started)
+  steadied = @without_jitter(position)
+  (plan, unused, is_jump) = @plan_for(steadied, started)
   if is_jump { @moves.tell_all_to_stop() }
-  @carry_out(position, plan, started, unused)
+  @carry_out(steadied, plan, started, unused)
 }
 
 // Moves to a position, forward or back, and recalls each scope once: to its latest cue at or before
@@ -141,6 +153,13 @@ fn Player.stop_by_hand(edit self, scopes: [ScopeId], started: MonotonicTime) {
   ended = Clock.monotonic()
   unused = @allowance.at(started, @longest_step)
   @allowance = Allowance { amount: unused + allowance_for(ended - started), since: ended }
+}
+
+// Jitter counts as another reading of the position. That's a step of play with no length, so it
+// runs nothing, and neither uses the allowance nor keeps it alive.
+internal fn Player.without_jitter(self, reading: Duration) -> Duration {
+  if @position is some(held) and is_jitter(reading, held, @jitter_tolerance) { return held }
+  reading
 }
 
 // Returns what a reading of the timecode calls for, how much of the allowance it leaves unused, and
@@ -222,7 +241,9 @@ fn Player.carry_out(
 }
 
 internal spec fn Player.has_same_setup_as(self, other: Player) -> Bool {
-  identical(@timeline, other.timeline) and @longest_step == other.longest_step
+  identical(@timeline, other.timeline)
+    and @longest_step == other.longest_step
+    and @jitter_tolerance == other.jitter_tolerance
 }
 
 // The recall is of a cue that the timecode hasn't reached.
