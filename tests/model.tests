@@ -17,6 +17,7 @@ type Move = nudge(Nudge) | read_at(Second) | jump_to(Second) | catch_up(Slip) | 
 type Nudge = Int where -1 <= it <= 3
 type Slip = Int where -3 <= it <= 3
 type LongestStep = Int where 0 <= it <= 2
+type Tolerance = Int where 0 <= it <= 3
 
 // How many seconds each department's actions take.
 type Waits = [Wait; 3]
@@ -86,9 +87,16 @@ fn time_taken(states: [Text], waits: Waits) -> Int {
   })
 }
 
-fn compare(cues: [ModelCue], moves: [Move], waits: Waits, longest_step: LongestStep) {
+fn compare(
+  cues: [ModelCue],
+  moves: [Move],
+  waits: Waits,
+  longest_step: LongestStep,
+  tolerance: Tolerance = 0,
+) {
   timecue.session(() => {
-    var player = Player.new(programmed(cues, waits), longest_step * 1s), previous: Int? = none
+    var player = Player.new(programmed(cues, waits), longest_step * 1s, tolerance * 1s)
+    var previous: Int? = none
 
     // `idle` is how long ago the last action ended.
     var allowance = 0s, idle = 0
@@ -107,6 +115,12 @@ fn compare(cues: [ModelCue], moves: [Move], waits: Waits, longest_step: LongestS
 
       if move is :jump_to(_) { player.jump_to(position * 1s) } else { player.follow(position * 1s) }
 
+      // Jitter changes nothing.
+      if previous is some(held) and move is not :jump_to(_) and 0 < held - position <= tolerance {
+        expect Stage.take_log().is_empty() and player.position == held * 1s
+        continue
+      }
+
       var expected = merged(cues, position)
       if previous is some(from)
           and move is not :jump_to(_)
@@ -118,7 +132,7 @@ fn compare(cues: [ModelCue], moves: [Move], waits: Waits, longest_step: LongestS
         allowance = 0s
       }
 
-      expect Stage.take_log() == expected
+      expect Stage.take_log() == expected and player.position == position * 1s
       previous = position
       if not expected.is_empty() {
         allowance += time_taken(expected, waits) * 1.25s
@@ -139,6 +153,16 @@ test "the player agrees with a plain model when actions are slow" (
   longest_step: LongestStep,
 ) {
   compare(cues, moves, waits, longest_step)
+}
+
+test "the player agrees with a plain model when it has a jitter tolerance" (
+  cues: List<ModelCue>,
+  moves: List<Move>,
+  waits: Waits,
+  longest_step: LongestStep,
+  tolerance: Tolerance,
+) {
+  compare(cues, moves, waits, longest_step, tolerance)
 }
 
 // A stretch of playback at a percentage of normal speed, where 0 is stopped. If it's lossy, the

@@ -1,4 +1,4 @@
-// Plays generated shows that have moving scopes. One test compares the player with a plain model of
+// Plays generated shows that have moving scopes. Two tests compare the player with a plain model of
 // the rules, and the others look only for harm on the stage.
 
 import clock { Timer }
@@ -75,7 +75,7 @@ type Host { player: Player, scopes: List<ScopeId> }
 
 // Each move takes `extra` longer than its machine says to arrive, and twice that longer to brake
 // or to arrive if it ignores the stop.
-fn Host.new(rig: Rig, extra: Duration, longest_step: Duration) -> Host {
+fn Host.new(rig: Rig, extra: Duration, longest_step: Duration, tolerance: Duration = 0s) -> Host {
   var show = Show.new(), scopes = List<ScopeId>()
   for unit in 0..3 {
     machine = rig.machines[unit]
@@ -91,7 +91,7 @@ fn Host.new(rig: Rig, extra: Duration, longest_step: Duration) -> Host {
     show.attach(show.add_cue(at * 1s), scopes[unit], () => travel(unit, index + 1, machine, extra))
   }
 
-  Host { player: Player.new(show, longest_step), scopes }
+  Host { player: Player.new(show, longest_step, tolerance), scopes }
 }
 
 fn Host.make(edit self, call: Call) {
@@ -199,19 +199,36 @@ fn Model.make(edit self, call: Call) {
   }
 }
 
-test "the player agrees with a plain model when scopes move" (rig: Rig, calls: List<Call>) {
+// After the call, the source may give a reading that's this many milliseconds behind.
+data NoisyCall { call: Call, slip: Slip? = none }
+type Slip = Int where 1 <= it <= 80
+
+// The model is never told of the slips, so they must make no difference.
+fn compare(rig: Rig, calls: [NoisyCall], tolerance: Duration) {
   timecue.session(() => {
-    var host = Host.new(rig, tick, step_limit), model = Model { rig }
+    var host = Host.new(rig, tick, step_limit, tolerance), model = Model { rig }
     start = Clock.monotonic()
-    for call in calls {
+    for NoisyCall { call, slip } in calls {
       host.make(call)
       model.make(call)
+      if slip is some(ms) and model.position is some(second) {
+        host.player.follow(second * 1s - ms * 1ms)
+      }
+
       expect Floor.take_log() == model.log
       expect Clock.monotonic() - start == model.now
       expect host.player.position == model.position.map(second => second * 1s)
       expect host.player.moving_scopes() == model.moving().map(unit => host.scopes[unit])
     }
   })
+}
+
+test "the player agrees with a plain model when scopes move" (rig: Rig, calls: List<Call>) {
+  compare(rig, calls.map(call => NoisyCall { call }), tolerance: 0s)
+}
+
+test "a show runs just as it would without its slips" (rig: Rig, calls: List<NoisyCall>) {
+  compare(rig, calls, tolerance: 80ms)
 }
 
 // A call with a limit has that long before its deadline.
