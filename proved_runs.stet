@@ -15,48 +15,67 @@ fn make(edit player: Player, move: Move) {
 
 // In continuous play, each cue's action for each scope runs exactly once, and in order. Nothing
 // else runs, so if the player got to `from` by a jump, the cues that it skipped stay skipped.
+// Jitter makes no difference to that.
 internal fn play_runs_each_cue_once(edit player: Player, from: Duration, readings: [Duration])
     uses Clock, tasks {
   require player.position == from
 
   spec show = old player.timeline.show
-  spec positions = [from] + readings
 
-  claim if not has_jumped() { has_played(show, from, positions[readings.size]) }
+  claim if not has_jumped() { has_played(show, from, furthest(from, readings)) }
   claim before Show.run(_, recall) { has_jumped() or is_next(show, recall) }
 
-  // Short steps are always continuous. Longer ones may be too, by `is_continuous`'s claims.
-  claim if are_short_steps(positions, old player.longest_step) { not has_jumped() }
+  // Short steps and slips are never jumps. Longer steps needn't be, by `is_continuous`'s claims.
+  claim if are_short_steps(old player, from, readings) { not has_jumped() }
 
   var previous = from
   for done, reading in readings {
-    invariant player.position == previous and previous == positions[done]
+    invariant player.position == previous and player.has_same_setup_as(old player)
+    invariant if are_short_steps(old player, from, readings) { not has_jumped() }
+    invariant if not has_jumped() { previous == furthest(from, readings[..done]) }
     invariant if not has_jumped() { from <= previous and has_played(show, from, previous) }
 
+    next = player.without_jitter(reading)
     read_once(edit player, previous, reading)
-    previous = reading
+    previous = next
   }
 }
 
 // The same law, for one reading.
-fn read_once(edit player: Player, from: Duration, to: Duration) uses Clock, tasks {
+fn read_once(edit player: Player, from: Duration, reading: Duration) uses Clock, tasks {
   proved require player.position == from
 
   spec show = old player.timeline.show
+  spec to = (old player).without_jitter(reading)
 
   claim player.position == to and player.has_same_setup_as(old player)
-  claim if not has_jumped() { from <= to and has_played(show, from, to) }
-  claim if 0s <= to - from <= player.longest_step { not has_jumped() }
+  claim if not has_jumped() { to == max(from, reading) and has_played(show, from, to) }
+  claim if is_short_step(old player, from, reading) { not has_jumped() }
   claim before Show.run(_, recall) {
     has_jumped() or (show.is_due(recall, from, to) and is_next(show, recall))
   }
 
-  player.follow(to)
+  player.follow(reading)
 
   // What ran is the plan that was carried out, and in play that's what was due.
   prove last Player.carry_out(_, _, plan) returned _
     and (every recall: Recall { (Show.run(_, recall) called) == plan.has(recall) })
     and if not has_jumped() { show.is_play(plan, from, to) }
+}
+
+// A reading that slips back within the tolerance, or is catching up, runs nothing and stops no
+// move. It leaves the player as it was, except that the allowance lapses when it would have anyway.
+internal fn jitter_does_nothing(edit player: Player, reading: Duration) uses Clock, tasks {
+  require player.position is some(held) and held - player.jitter_tolerance <= reading <= held
+
+  claim Show.run never called and Moves.tell_all_to_stop never called
+  claim never uses Moves.stop except [Show.run]
+  claim player.position == old player.position and player.has_same_setup_as(old player)
+  claim player.allowance.since == old player.allowance.since
+  claim first_clock_reading() is some(now)
+    and player.allowance.amount == (old player.allowance).at(now, player.longest_step)
+
+  player.follow(reading)
 }
 
 // A player that's ready for wherever the timecode has really got to takes the next reading for
@@ -131,23 +150,35 @@ internal fn skipped_cues_stay_skipped(edit player: Player, passed: Duration, mov
 }
 
 // However a new player is moved about, it leaves each scope in the state for where it ends up.
+// That's never far from the last reading, however slowly the timecode was wound back.
 internal fn stage_matches_the_position(
   take show: Show,
   longest_step: Step,
+  tolerance: Step,
   moves: [Move],
   scope: ScopeId,
-) uses Clock, tasks {
+) -> Duration? uses Clock, tasks {
   require show.has_scope(scope)
 
-  claim if moves.last() is some(move) { is_left_at(old show, scope, move.position) }
+  claim if moves.last() is some(move) {
+    result is some(position)
+      and has_followed(move, position, tolerance)
+      and is_left_at(old show, scope, position)
+  }
 
-  var player = Player.new(show, longest_step)
+  var player = Player.new(show, longest_step, tolerance)
   for done, move in moves {
-    invariant player.position == moves[..done].last()?.position
+    invariant match moves[..done].last() {
+      some(latest) => player.position is some(at) and has_followed(latest, at, tolerance)
+      none => player.position is none
+    }
+
     invariant if player.position is some(position) { is_left_at(old show, scope, position) }
 
     move_once(edit player, move, scope)
   }
+
+  player.position
 }
 
 // The same law, for one move. If it leaves the scope alone, then it played past none of its cues.
@@ -155,14 +186,15 @@ fn move_once(edit player: Player, move: Move, scope: ScopeId) {
   proved require player.timeline.show.has_scope(scope)
 
   spec show = old player.timeline.show
+  spec to = if move.is_jump_to { move.position } else { (old player).without_jitter(move.position) }
 
-  claim player.position == move.position and player.has_same_setup_as(old player)
+  claim player.position == to and player.has_same_setup_as(old player)
   claim if Show.perform(_, scope, _, _) called {
-    is_left_at(show, scope, move.position)
+    is_left_at(show, scope, to)
   } else {
     old player.position is some(from)
-      and from <= move.position
-      and every cue: CueId { not show.is_due(Recall { scope, cue }, from, move.position) }
+      and from <= to
+      and every cue: CueId { not show.is_due(Recall { scope, cue }, from, to) }
   }
 
   make(edit player, move)
@@ -176,10 +208,8 @@ fn move_once(edit player: Player, move: Move, scope: ScopeId) {
 
   prove last Player.carry_out(_, _, plan) returned _
     and match plan.last_where(recall => recall.scope == scope) {
-      some(latest) => show.is_state_at(latest, move.position)
-      none => old player.position is some(from)
-        and from <= move.position
-        and show.is_play(plan, from, move.position)
+      some(latest) => show.is_state_at(latest, to)
+      none => old player.position is some(from) and from <= to and show.is_play(plan, from, to)
     }
 }
 
@@ -200,8 +230,26 @@ spec fn is_next(show: Show, recall: Recall) -> Bool {
   every Show.run(_, earlier) returned _ { show.runs_before(earlier, recall) }
 }
 
-spec fn are_short_steps(positions: [Duration], longest_step: Duration) -> Bool {
-  every i in 1..positions.size { 0s <= positions[i] - positions[i - 1] <= longest_step }
+// The furthest that the timecode has got.
+spec fn furthest(from: Duration, readings: [Duration]) -> Duration {
+  latest = readings.last() else return from
+  max(furthest(from, readings[..readings.size - 1]), latest)
+}
+
+spec fn are_short_steps(player: Player, from: Duration, readings: [Duration]) -> Bool {
+  every i in 0..readings.size {
+    is_short_step(player, furthest(from, readings[..i]), readings[i])
+  }
+}
+
+spec fn is_short_step(player: Player, from: Duration, to: Duration) -> Bool {
+  from - player.jitter_tolerance <= to and to - from <= player.longest_step
+}
+
+// The position is the move's own, or after a reading, ahead of that by at most the tolerance.
+spec fn has_followed(move: Move, position: Duration, tolerance: Duration) -> Bool {
+  lead = position.micros() - move.position.micros()
+  0 <= lead <= if move.is_jump_to { 0 } else { tolerance.micros() }
 }
 
 // The player's allowance covers the gap from its position to the timecode's.

@@ -158,6 +158,13 @@ fn Player.stop_by_hand(edit self, scopes: [ScopeId], started: MonotonicTime) {
 // Jitter counts as another reading of the position. That's a step of play with no length, so it
 // runs nothing, and neither uses the allowance nor keeps it alive.
 internal fn Player.without_jitter(self, reading: Duration) -> Duration {
+  claim if @position is some(held)
+      and 0 <= held.micros() - reading.micros() <= @jitter_tolerance.micros() {
+    result == held
+  } else {
+    result == reading
+  }
+
   if @position is some(held) and is_jitter(reading, held, @jitter_tolerance) { return held }
   reading
 }
