@@ -30,7 +30,8 @@ internal fn play_runs_each_cue_once(edit player: Player, from: Duration, reading
 
   var previous = from
   for done, reading in readings {
-    invariant player.position == previous and player.has_same_setup_as(old player)
+    // After jitter, this is still the reading that it slipped from.
+    invariant player.position == previous
     invariant if are_short_steps(old player, from, readings) { not has_jumped() }
     invariant if not has_jumped() { previous == furthest(from, readings[..done]) }
     invariant if not has_jumped() { from <= previous and has_played(show, from, previous) }
@@ -199,13 +200,14 @@ fn move_once(edit player: Player, move: Move, scope: ScopeId) {
 
   make(edit player, move)
 
-  // The scope's last action is its last in the plan, which only leaves it out in play.
+  // The scope's last action is its last in the plan.
   prove last Player.carry_out(_, _, plan) returned _
     and match plan.last_where(recall => recall.scope == scope) {
       some(latest) => last Show.perform(_, scope, cue, _) returned _ and cue == latest.cue
       none => Show.perform(_, scope, _, _) never called
     }
 
+  // That's of its state at the new position, and the plan only leaves it out in play.
   prove last Player.carry_out(_, _, plan) returned _
     and match plan.last_where(recall => recall.scope == scope) {
       some(latest) => show.is_state_at(latest, to)
