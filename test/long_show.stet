@@ -1,4 +1,5 @@
-// Plays a whole day of timecode, frame by frame, through a large show, and then scrubs back.
+// Plays a whole day of timecode, frame by frame, through a large show, and then scrubs back. The
+// source slips back two frames once a second.
 //
 // An argument sets the number of cues. The default is small because a development build checks all
 // of an idmap each time that it grows. An optimized build can take 100000.
@@ -64,10 +65,13 @@ fn play_and_scrub(cue_count: Int) {
   var player = Player.new(Show.new())
   timed(
     "storing and sorting the actions",
-    () => player = Player.new(large_show(cue_count, cue_spacing)),
+    () => player = Player.new(large_show(cue_count, cue_spacing), jitter_tolerance: 80ms),
   )
   timed("a day of frames", () => {
-    for frame in 0..=24h / 40ms { player.follow(frame * 40ms) }
+    for frame in 0..=24h / 40ms {
+      player.follow(frame * 40ms)
+      if frame % 25 == 0 { player.follow((frame - 2) * 40ms) }
+    }
   })
 
   check_stage(cue_count)
