@@ -3,6 +3,7 @@
 import clock { Timer }
 import tasks
 import timecue { Player, Show }
+import timecue/smpte { FrameRate }
 import ./stage { FakeStage, Stage }
 
 with Stage = FakeStage {}
@@ -164,5 +165,15 @@ test "a rewind that's made a frame at a time restores the stage, and the scene p
       .ends_with("quiet, start down")
     expect give(edit player, List.filled_by(50, frame => 9.08s + frame * 40ms))
       == "thunder, start up"
+  })
+}
+
+test "the tolerance that README.md suggests covers two frames at every rate" {
+  rate = each(FrameRate.all)
+  timecue.session(() => {
+    var player = Player.new(storm(), jitter_tolerance: 100ms)
+    player.jump_to(rate.parse("00:00:20:02"))
+    _ = Stage.take_log()
+    expect give(edit player, [rate.parse("00:00:20:00")]) == ""
   })
 }
