@@ -88,3 +88,82 @@ README.md or NOTES.md names each of these. Each was seen, and could hurt a show.
   other show's lift.
 - **A development build is slow to load a large show:** 15 s for 100,000 actions and 57 s for
   200,000, where an optimized one takes 0.7 s for a million.
+
+## 2027-01-07, second review, at e9a60dc
+
+This looked where the review above didn't, again from a program that imports the package. The code
+hasn't changed since then, so that review's bugs still stand.
+
+**Tried, with nothing wrong beyond what's below:** moves queued behind one another when the session
+is canceled, in many orders of tasks; a session inside an action or a move; a move that's stopped
+in a child process, an isolated call, its own deadline or a short shield; braking in 5,000 small
+steps; a panic after braking; a provider swapped inside the session, which doesn't compile; a jump
+among queued readings; and a release of an importing program. In optimized builds, 400,000 actions
+loaded in under 0.3 s when attached in reverse, to one cue or in a full grid, and memory stayed
+flat over 400,000 jumps with moves.
+
+### Bugs
+
+**1. Moves that can't stop still start over 5 s after the session is canceled, even two at once.**
+
+A revolve is on a 20 s turn, a reading has reached three more of its cues, and the session is
+canceled at 1 s:
+
+```stet
+import shows/timecue { Player, Show }
+import tasks
+
+fn turn(side: Str) {
+  Console.print("start {side}")
+  if tasks.sleep(20s) is not :woke { _ = tasks.uncanceled(forever, () => tasks.sleep(1s)) }
+  Console.print("end {side}")
+}
+
+fn main() {
+  _ = tasks.within(1s, () => timecue.session(() => {
+    var show = Show.new()
+    revolve = show.add_moving_scope(() => turn("front"), can_stop: false)
+    for i in 1..=3 { show.attach(show.add_cue(100ms * i), revolve, () => turn("{i}")) }
+    var player = Player.new(show)
+    player.follow(0s)
+    player.follow(300ms)
+  }))
+}
+```
+
+- **Right:** "start front", "end front", and nothing more. README.md says that 5 s after the
+  cancel, "no more moves start". And NOTES.md's rule 10, which has no exception, says that a scope
+  never has two moves running.
+- **It did:** at 6 s, it cut the turn short and printed "end front", "start 1", "start 3", "end 1",
+  "end 3". So a revolve that had just been abandoned part-way was given new turns as the program
+  shut down. Move 3 began before move 1 had ended, and move 2 was left out. The new moves' waits all
+  ended at once, so the harm is in what a move does without waiting.
+- SIGTERM, with `sockets.until_signal` around the session, does the same. One waiting cue is enough
+  for the late start, and three for the overlap.
+- It isn't only at the 5 s mark. A host that played on inside `tasks.uncanceled` started a turn at
+  each of its cues, 5, 7, 9 and 11 s after the cancel. A scope that can stop started none after 5 s.
+- Under `runs.scope`, the program above prints the right answer.
+
+### For the owner to decide
+
+Each of these was seen, follows the rules as they're written, and could hurt a show.
+
+- **A jump during a slow action can lose cues that were played after it.** A cue at 10 s takes 2 s,
+  and meanwhile the operator skips to 100 s and plays on. The host's queue kept 10.04, 100, 100.04
+  and 100.08, and its next fresh reading is 101.92. The jump cleared the allowance, so the gap was a
+  second jump, and "thunder" at 101 s was merged into "rain" at 101.5 s. Reporting the jump doesn't
+  help. README.md says that "the cues that fell in the wait run late", and doesn't list this limit.
+- **Rewinding by shuttle costs a whole move for each reading.** A host passed on 50 readings, each
+  200 ms before the last, with no cue among them. A revolve with `can_stop: false` ran its 8 s
+  starting move 50 times, which took 400 s. With 1 s of braking in place of that, it took 57 s.
+- **With `longest_step: forever`, one stale reading after a reported rewind plays the whole scene.**
+  `follow(100s)`, `jump_to(10s)` and a leftover `follow(100.04s)` fired a "pyro" cue at 20 s.
+  README.md suggests that setting, and doesn't say to drop the readings from before a jump.
+- **Under a deadline, one dead desk does spoil the other scopes' recalls.** With 1 s for a `follow`,
+  the lights used it all, the sound's wait was canceled at once, and later play didn't recall it.
+  README.md suggests deadlines inside the session, and only says what they do to moves.
+- **A reading that's wrong forward runs a cue early, and then again.** With a tolerance of 100 ms,
+  the readings 9.64, 10.04, 9.72, 9.96, 10 sounded the 10 s thunder twice.
+- **Work that a move starts with `runs.start` outlives the move,** even if the move waits for it. It
+  ran on for 2.6 s after the replacement had started. README.md's cure for work that's left running
+  is a moving scope.
