@@ -29,6 +29,15 @@ fn brake_in_a_task() {
   tasks.each_index(2, f: _ => if tasks.sleep(1m) is not :woke { turn_shielded() })
 }
 
+fn brake_in_new_tasks() {
+  if tasks.sleep(1m) is not :woke { tasks.each_index(2, f: _ => turn_shielded()) }
+}
+
+fn brake_in_new_tasks_inside_a_shield() {
+  if tasks.sleep(1m) is :woke { return }
+  tasks.uncanceled(forever, () => tasks.each_index(2, f: _ => turn_shielded()))
+}
+
 // Tells the move to stop after 0.4 s, and returns how long it ran.
 fn running_time(take move: Action) -> Duration {
   var show = Show.new()
@@ -43,8 +52,11 @@ fn running_time(take move: Action) -> Duration {
 
 expect timecue.session(() => running_time(turn_shielded)) == 5.4s
 expect timecue.session(() => running_time(brake_in_a_task)) == 5.4s
+expect timecue.session(() => running_time(brake_in_new_tasks)) == 5.4s
+expect timecue.session(() => running_time(brake_in_new_tasks_inside_a_shield)) == 8.4s
 expect runs.scope(() => running_time(turn_shielded)) == 8s
 expect runs.scope(() => running_time(brake_in_a_task)) == 8.4s
+expect runs.scope(() => running_time(brake_in_new_tasks)) == 8.4s
 END
 stet test src
 
