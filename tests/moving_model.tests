@@ -19,7 +19,7 @@ data Rig { machines: [Machine; 3], cues: List<ModelCue> }
 type Call = nudge(Nudge) | jump_to(Second) | stop(Unit) | stop_all | pause(Wait)
 
 // What the machinery sees. A unit's state is none from when it sets off until it arrives.
-shared port Floor = Units { set_off, brake, cut_short, end, take_log, state_of }
+shared port Floor = Units { ask_for, call_off, set_off, brake, cut_short, end, take_log, state_of }
 
 type Units {
   log: List<Text> = [],
@@ -27,9 +27,18 @@ type Units {
   states: [Int?; 3] = [none; 3],
   overlaps: Int = 0,
   cuts: Int = 0,
+
+  // The states that the operator still wants each unit to set off for, in order. Any other start
+  // is a surprise.
+  wanted: [List<Int>; 3] = [[], [], []],
+  surprises: Int = 0,
 }
 
+fn Units.ask_for(edit self, unit: Unit, state: Int) { @wanted[unit].push(state) }
+fn Units.call_off(edit self, unit: Unit) { @wanted[unit].clear() }
+
 fn Units.set_off(edit self, unit: Unit, state: Int) {
+  if @wanted[unit].first() == state { _ = @wanted[unit].remove(0) } else { @surprises += 1 }
   if @is_busy[unit] { @overlaps += 1 }
   @is_busy[unit] = true
   @states[unit] = none
@@ -234,14 +243,41 @@ test "a show runs just as it would without its slips" (rig: Rig, calls: List<Noi
 // A call with a limit has that long before its deadline.
 data TimedCall { call: Call, limit: Wait? = none }
 
+// Tells the Floor what the operator wants of a call that's about to be made. With a longest step of
+// `forever`, every step forward is play.
+fn Rig.announce(self, call: Call, position: Duration?) {
+  from = position?.seconds() else 0
+  match call {
+    :nudge(step) if position is not none and step >= 0 => for (unit, state) in @played(
+      from,
+      from + step,
+    ) {
+      Floor.ask_for(unit, state)
+    }
+    :nudge(step) => @announce_jump(from + step)
+    :jump_to(second) => @announce_jump(second)
+    :stop(unit) => Floor.call_off(unit)
+    :stop_all => for unit in 0..3 { Floor.call_off(unit) }
+    :pause(_) => {}
+  }
+}
+
+fn Rig.announce_jump(self, to: Int) {
+  for unit in 0..3 {
+    Floor.call_off(unit)
+    Floor.ask_for(unit, @state_at(unit, to))
+  }
+}
+
 // Here moves may arrive just as they're stopped, and the host's waits may be cut short.
-fn expect_no_harm(rig: Rig, calls: [TimedCall]) {
-  var starts = 0, was_stopped = [false; 3]
+fn expect_no_harm(rig: Rig, calls: [TimedCall], extra: Duration = 0s) {
+  var was_stopped = [false; 3]
   position = timecue.session(() => {
-    var host = Host.new(rig, extra: 0s, longest_step: forever)
+    var host = Host.new(rig, extra, longest_step: forever)
     for TimedCall { call, limit } in calls {
       time = limit.map(seconds => seconds * 1s) else forever
       from = host.player.position
+      rig.announce(call, from)
       _ = tasks.within(time, () => host.make(call))
 
       // Unless the host was late, it's safe to step on whatever it has stopped.
@@ -249,12 +285,8 @@ fn expect_no_harm(rig: Rig, calls: [TimedCall]) {
       if limit is none and call is :stop_all { expect Floor.is_busy == [false; 3] }
 
       match call {
-        :nudge(step) if from is some(second) and step >= 0 =>
-          starts += rig.played(second.seconds(), second.seconds() + step).size
-        :nudge(_) | :jump_to(_) => {
-          starts += 3
-          was_stopped = [false; 3]
-        }
+        :nudge(step) if from is not none and step >= 0 => {}
+        :nudge(_) | :jump_to(_) => was_stopped = [false; 3]
         :stop(unit) => was_stopped[unit] = true
         :stop_all => was_stopped = [true; 3]
         :pause(_) => {}
@@ -265,7 +297,7 @@ fn expect_no_harm(rig: Rig, calls: [TimedCall]) {
   })
 
   expect Floor.overlaps == 0 and Floor.cuts == 0 and Floor.is_busy == [false; 3]
-  expect Floor.log.count(event => event.contains("starts")) == starts
+  expect Floor.surprises == 0 and Floor.wanted.all(states => states.is_empty())
   for unit in 0..3 {
     if position is some(at) and not was_stopped[unit] {
       expect Floor.state_of(unit) == rig.state_at(unit, at.seconds())
@@ -273,11 +305,13 @@ fn expect_no_harm(rig: Rig, calls: [TimedCall]) {
   }
 }
 
-test "no unit has two moves at once or loses one, and the stage ends up right" (
+// With the extra time, every move outlasts a late host's wait, so others often wait behind it.
+test "a unit starts just the moves that are wanted, one at a time, and the stage ends up right" (
   rig: Rig,
   calls: List<TimedCall>,
+  are_moves_long: Bool,
 ) {
-  expect_no_harm(rig, calls)
+  expect_no_harm(rig, calls, extra: if are_moves_long { 7s } else { 0s })
 }
 
 test "nor does any order of the tasks do harm" {
@@ -298,4 +332,14 @@ test "nor does any order of the tasks do harm" {
   simulate(except: [:task_panic], () => {
     expect_no_harm(rig, calls.map(call => TimedCall { call, limit }))
   })
+}
+
+// The late call returns at 5 s, and leaves two moves waiting. The first one's turn comes at 7 s.
+test "a stop or a jump may come just as a waiting move's turn does, in any order of the tasks" {
+  machine = Machine { kind: each(Kind.brakes, :ignores_stop), travel: 7, braking: 7 }
+  rig = Rig { machines: [machine; 3], cues: [ModelCue { at: 1, unit: 0 }; 2].list() }
+  late: List<Call> = [:jump_to(0), :nudge(1)]
+  prompt: List<Call> = [:pause(2), each(Call.stop(0), :stop_all, :jump_to(0))]
+  calls = late.map(call => TimedCall { call, limit: 0 }) + prompt.map(call => TimedCall { call })
+  simulate(except: [:task_panic], () => expect_no_harm(rig, calls))
 }
