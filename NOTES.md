@@ -4,8 +4,8 @@
 - **Should slips that add up to more than the jitter tolerance be a jump?** The ticket measures a slip "from one reading to the next". By that, a rewind made a frame at a time would be jitter however far it went: nothing would be restored, and no cue would run as the scene was played again. That breaks rules 2, 4 and 6, so a slip is measured from the player's position. With 80 ms, the readings 10, 9.96, 9.92, 9.88 jump at the last. The two ways only differ when a reading slips again before the readings have caught up, and ends more than the tolerance behind.
 
 ## Rules that must always hold
-1. After any jump, each scope is recalled once, to its latest cue at or before the new position, or to its starting state if it has none.
-2. In continuous play, every cue's recall runs exactly once, in timecode order. If the host's call is canceled or late, other scopes' actions may run ahead of a move that's waiting for its turn.
+1. After any jump, each scope is recalled once, to its latest cue at or before the new position, or to its starting state if it has none. Rule 16 outranks this.
+2. In continuous play, every cue's recall runs exactly once, in timecode order. If the host's call is canceled or late, other scopes' actions may run ahead of a move that's waiting for its turn, and rule 16 may call that off.
 3. A cue that a jump skipped doesn't run separately as play goes on.
 4. A backward jump restores earlier values, just as a forward one does.
 5. Nothing is ever recalled from a cue that the timecode hasn't reached.
@@ -19,6 +19,7 @@
 13. Its replacement doesn't start before then, and a stop by hand doesn't return, unless the host's own call is canceled or late.
 14. In steady play, a single slip within the jitter tolerance never runs an action or stops a move, and the same cues run in the same order as they would without it.
 15. After a reading, the position is never more than the jitter tolerance ahead of it. So with no tolerance, which is the default, every step backward is a jump.
+16. No move that was asked for before a jump, or before a stop by hand of its scope or of all scopes, starts after it. That holds even if the call that jumps or stops is late.
 
 ## Other rules
 - Times may be negative, as in a pre-roll.
@@ -30,7 +31,7 @@
 - In play, a cue stops its scope's move, waits for it to end, and starts its own, even if the same reading then replaces that.
 - A jump first tells every move that can stop to do so, in the order of the scopes. Each recall then waits only for its own scope's move, and starts afresh.
 - Starting a move counts toward the allowance as running an action does, and so does waiting for one to stop. Time that it runs on after the call doesn't.
-- The host can ask which scopes are moving, in the order that they were added.
+- The host can ask which scopes are moving, in the order that they were added. A move that's waiting for its turn counts as running, here and for a stop by hand.
 - The host can stop one scope's move or all of them, and waits until they've ended. That recalls nothing and keeps the position. It counts toward the allowance as a call that ran an action, unless it found no move running.
 - Stopping a scope that the player's show doesn't have does nothing, like any stop that finds no move.
 - A move that panics before its first wait, or between hearing of a stop and its next wait, panics the player's call, as an ordinary action does. Any other panic ends just that move.

@@ -3,28 +3,40 @@
 import runs { Gate, Run }
 import ./show { Action, ScopeId }
 
-// The latest move of each moving scope. A player starts by recalling every scope, so they're in the
-// order that they were added.
-internal type Moves { latest: Map<ScopeId, Move> = Map() }
+// Each moving scope's moves, oldest first. It only has several that haven't ended if a late host
+// couldn't wait for one, and then the rest are waiting for their turns. A player starts by
+// recalling every scope, so the scopes are in the order that they were added.
+internal type Moves { queues: Map<ScopeId, Deque<Move>> = Map() }
 
 internal fn Moves.new() -> Moves { Moves {} }
 
 // Starts a move in place of the scope's last, once that has stopped. It returns when the new one
 // first waits or ends.
 internal fn Moves.start(edit self, scope: ScopeId, action: Action, launch: Launcher) uses tasks {
-  _ = @stop([scope])
-  @latest[scope] = launch(action, @latest.get(scope)?.run)
+  edit queue = @queues.get_or_insert(scope, Deque())
+  if latest(edit queue) is some(replaced) {
+    replaced.tell_to_stop()
+    replaced.wait()
+  }
+
+  ahead = latest(edit queue)?.run
+  queue.push_back(launch(action, ahead))
+}
+
+// Forgets the moves that have ended, and returns the last of the rest.
+fn latest(edit queue: Deque<Move>) -> Move? {
+  while queue.first() is some(move) and not move.run.is_running() { queue.pop_front() }
+  while queue.last() is some(move) and not move.run.is_running() { queue.pop_back() }
+  queue.last()
 }
 
 // Tells every move to stop, so that they all brake together. It doesn't wait for them.
-internal fn Moves.tell_all_to_stop(self) uses tasks {
-  for _, move in @latest { move.tell_to_stop() }
-}
+internal fn Moves.tell_all_to_stop(self) uses tasks { halt(@unfinished(@queues.keys())) }
 
 internal fn Moves.running(self) -> List<ScopeId> uses tasks {
   var scopes = List<ScopeId>()
-  for scope, move in @latest {
-    if move.run.is_running() { scopes.push(scope) }
+  for scope, queue in @queues {
+    if queue.any(move => move.run.is_running()) { scopes.push(scope) }
   }
 
   scopes
@@ -32,49 +44,73 @@ internal fn Moves.running(self) -> List<ScopeId> uses tasks {
 
 // Stops the scopes' moves together, and waits for them. Returns false if none was running.
 internal fn Moves.stop(self, scopes: [ScopeId]) -> Bool uses tasks {
-  var found = List<Move>()
-  for scope in scopes {
-    if @latest.get(scope) is some(move) and move.run.is_running() { found.push(move) }
-  }
-
-  for move in found { move.tell_to_stop() }
+  found = @unfinished(scopes)
+  halt(found)
   for move in found { move.wait() }
   not found.is_empty()
 }
 
-// A move that can stop is told to by opening its gate, which wins a race against it. Stopping its
-// run would cut its braking short, since a package's runs only get 5 s after a stop.
-internal type Move { run: Run, tell_to_stop: later fn() }
+fn Moves.unfinished(self, scopes: [ScopeId]) -> List<Move> {
+  var found = List<Move>()
+  for scope in scopes {
+    queue = @queues.get(scope) else continue
+    for move in queue {
+      if move.run.is_running() { found.push(move) }
+    }
+  }
 
-// Holds `Move.start` or `Move.start_unstoppable`. The prover won't try a claim about the calls of a
-// function that starts or wakes a run. So the player does both by stored functions, which it treats
-// as it does an action.
+  found
+}
+
+// Calls off the moves that are waiting for their turns, and tells the others to stop.
+fn halt(moves: [Move]) {
+  // The last goes first, since the end of one move gives the next its turn.
+  for move in reverse moves { move.call_off() }
+  for move in moves { move.tell_to_stop() }
+}
+
+// A move that can stop is told to by opening a gate, which wins a race against it. Stopping its run
+// would cut its braking short, since a package's runs only get 5 s after a stop.
+//
+// `call_off` ends a move that's waiting for its turn, and does nothing to one that has begun.
+internal type Move { run: Run, tell_to_stop: later fn(), call_off: later fn() }
+
+// Calls `Move.start` for one scope. The prover won't try a claim about the calls of a function that
+// starts or wakes a run. So the player does both by stored functions, which it treats as it does an
+// action.
 internal type Launcher = later fn(Action, Run?) -> Move
 
-internal fn Move.start(action: Action, replaced: Run?) -> Move uses tasks {
-  stop = Gate.new()
+// Starts a move, which first waits for any run that's `ahead` of it.
+internal fn Move.start(action: Action, ahead: Run?, can_stop: Bool) -> Move uses tasks {
+  (stop, call_off) = (Gate.new(), Gate.new())
   run = runs.start(() => {
-    // The replaced move is only still running if the player's wait for it was cut short.
-    is_told = replaced is some(earlier) and earlier.is_running() and outwait(earlier, stop)
-    runs.race(() => action(), () => if not is_told { stop.wait() })
+    turn = if ahead is some(earlier) { wait_for_turn(earlier, stop, call_off) } else { Turn.go }
+    if turn is :called_off { return }
+
+    // A move couldn't ignore a stop by itself, since in a package's scope, Stet ends a
+    // `tasks.uncanceled` 5 s after a cancel that comes during it.
+    if not can_stop { return action() }
+    runs.race(() => action(), () => if turn is :go { stop.wait() })
   })
 
-  // Opening the gate returns once the move has heard, and has ended or has to wait.
-  Move { run, tell_to_stop: () => stop.open() }
+  // Opening a gate returns once the move has heard, and has ended or has to wait.
+  Move { run, tell_to_stop: () => stop.open(), call_off: () => call_off.open() }
 }
 
-// Starts a move that's never told to stop. It couldn't ignore that by itself, since in a package's
-// scope, Stet ends a `tasks.uncanceled` 5 s after a cancel that comes during it.
-internal fn Move.start_unstoppable(action: Action, replaced: Run?) -> Move uses tasks {
-  run = runs.start(() => {
-    if replaced is some(earlier) and earlier.is_running() { earlier.wait() }
-    action()
-  })
+// A gate forgets that it was opened, so a waiting move has to remember what it heard.
+type Turn = go | go_and_stop | called_off
 
-  Move { run, tell_to_stop: () => {} }
+fn wait_for_turn(ahead: Run, stop: Gate, call_off: Gate) -> Turn {
+  runs.race(
+    () => if outwait(ahead, stop) { Turn.go_and_stop } else { Turn.go },
+    () => {
+      call_off.wait()
+      Turn.called_off
+    },
+  )
 }
 
-// Waits for the run to end. Returns whether the gate was opened meanwhile, since a gate forgets.
+// Waits for the run to end, and returns whether the gate was opened meanwhile.
 fn outwait(run: Run, gate: Gate) -> Bool {
   was_opened = runs.race(
     () => {

@@ -70,7 +70,7 @@ internal fn jitter_does_nothing(edit player: Player, reading: Duration) uses Clo
   require player.position is some(held) and held - player.jitter_tolerance <= reading <= held
 
   claim Show.run never called and Moves.tell_all_to_stop never called
-  claim never uses Moves.stop except [Show.run]
+  claim never uses Moves.stop
   claim player.position == old player.position and player.has_same_setup_as(old player)
   claim player.allowance.since == old player.allowance.since
   claim first_clock_reading() is some(now)

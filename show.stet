@@ -68,7 +68,7 @@ pub fn Show.add_moving_scope(edit self, take start: Action, can_stop: Bool = tru
     uses tasks {
   claim @has_added_scope(old self, result, old start) and @is_moving(result)
 
-  launcher: Launcher = if can_stop { Move.start } else { Move.start_unstoppable }
+  launcher: Launcher = Move.start(_, _, can_stop)
   @scopes.add(Scope { start, launcher })
 }
 

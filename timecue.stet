@@ -80,7 +80,7 @@ pub fn Player.follow(edit self, position: Duration) uses Clock, tasks {
   claim before Timeline.due { Clock.monotonic called }
 
   // Only a jump tells every move to stop, and it does so before it recalls anything.
-  claim never uses Moves.stop except [Moves.start]
+  claim never uses Moves.stop
   claim before Moves.tell_all_to_stop { Player.carry_out never called }
   claim before Player.carry_out {
     last Clock.monotonic returned now
@@ -99,7 +99,8 @@ pub fn Player.follow(edit self, position: Duration) uses Clock, tasks {
 }
 
 // Moves to a position, forward or back, and recalls each scope once: to its latest cue at or before
-// that position, or to its starting state if it has none. Moves that can stop are first told to.
+// that position, or to its starting state if it has none. Moves that can stop are first told to,
+// and those that are waiting for their turns never start.
 pub fn Player.jump_to(edit self, position: Duration) uses Clock, tasks {
   claim @position == position and @has_same_setup_as(old self)
   claim before Player.carry_out(_, _, plan) { plan == (old @timeline.show).merged_recall(position) }
@@ -122,7 +123,7 @@ pub fn Player.jump_to(edit self, position: Duration) uses Clock, tasks {
 pub fn Player.moving_scopes(self) -> List<ScopeId> uses tasks { @moves.running() }
 
 // Stops the scope's move, if it has one running, and returns once that has ended. The scope stays
-// as it was left until its next recall.
+// as it was left until its next recall, so a move that's waiting for its turn never starts.
 pub fn Player.stop_move(edit self, scope: ScopeId) uses Clock, tasks {
   claim @is_after_a_stop(old self)
   claim before Moves.stop { Clock.monotonic called }

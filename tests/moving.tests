@@ -304,13 +304,13 @@ test "if the player can't wait for a move to end, its replacement does" {
     == "reach front (23.5s), halt up (40.4s), start down (40.4s), reach down (45.4s)"
 }
 
-test "a move that's replaced while it waits for its turn is still started, and then stopped" {
+test "a move that a cue replaces while it waits for its turn is still started, and then stopped" {
   timecue.session(() => {
     var theatre = Theatre.with_an_interrupted_host()
     if each(true, false) {
-      theatre.player.jump_to(10s)
+      theatre.player.follow(10s)
     } else {
-      _ = tasks.within(0s, () => theatre.player.jump_to(10s))
+      _ = tasks.within(0s, () => theatre.player.follow(10s))
     }
   })
 

@@ -139,18 +139,19 @@ test "a starting move runs to its end too, however long, and whether or not it's
 }
 
 test "a late host stops waiting, but the turn goes on and its replacement waits for it" {
+  (then_stops, replacement) = each((false, ", start side ({24h})"), (true, ""))
   timecue.session(() => {
     var player = start_a_long_turn()
     _ = tasks.within(1s, () => {
       player.jump_to(10s)
-      player.stop_all_moves()
+      if then_stops { player.stop_all_moves() }
     })
 
     expect Diary.take_log() == "" and Diary.now() == 6s
     expect player.moving_scopes().size == 1
   })
 
-  expect Diary.take_log() == "reach front ({24h}), start side ({24h})"
+  expect Diary.take_log() == "reach front ({24h}){replacement}"
 }
 
 test "a late host waits in full if it shields its call" {
