@@ -10,7 +10,7 @@ type Unit = Int where 0 <= it <= 2
 type Second = Int where 0 <= it <= 8
 type Wait = Int where 0 <= it <= 7
 type Nudge = Int where -1 <= it <= 4
-type Kind = ordinary | brakes | ignores_stop
+type Kind = ordinary | brakes | ignores_stop | panics_on_stop
 
 // Each unit is a scope. Its states are its cues' numbers from 1, and 0 is the starting state.
 data Machine { kind: Kind, travel: Wait, braking: Wait }
@@ -75,6 +75,12 @@ fn travel(unit: Unit, state: Int, machine: Machine, extra: Duration) {
       Floor.end(unit, none)
       return
     }
+    :panics_on_stop => if Timer.sleep(machine.travel * 1s + extra) is not :woke {
+      Floor.brake(unit)
+      Floor.end(unit, none)
+      sim.allow_panics(1)
+      panic("the driver has a bug")
+    }
   }
 
   Floor.end(unit, state)
@@ -90,7 +96,7 @@ fn Host.new(rig: Rig, extra: Duration, longest_step: Duration, tolerance: Durati
     machine = rig.machines[unit]
     scopes.push(match machine.kind {
       :ordinary => show.add_scope(() => travel(unit, 0, machine, extra))
-      :brakes => show.add_moving_scope(() => travel(unit, 0, machine, extra))
+      :brakes | :panics_on_stop => show.add_moving_scope(() => travel(unit, 0, machine, extra))
       :ignores_stop => show.add_moving_scope(() => travel(unit, 0, machine, extra), can_stop: false)
     })
   }
@@ -156,7 +162,8 @@ fn Model.tell(edit self, unit: Unit) {
 
   @log.push("{unit} brakes")
   @is_braking[unit] = true
-  @ends[unit] = @now + @rig.machines[unit].braking * 1s + tick * 2
+  machine = @rig.machines[unit]
+  @ends[unit] = if machine.kind is :brakes { @now + machine.braking * 1s + tick * 2 } else { @now }
 }
 
 fn Model.stop(edit self, units: [Unit]) {
@@ -171,7 +178,7 @@ fn Model.recall(edit self, unit: Unit, state: Int) {
   @is_braking[unit] = false
   match machine.kind {
     :ordinary => @now += machine.travel * 1s
-    :brakes => @ends[unit] = @now + machine.travel * 1s + tick
+    :brakes | :panics_on_stop => @ends[unit] = @now + machine.travel * 1s + tick
     :ignores_stop => @ends[unit] = @now + machine.travel * 1s + tick * 2
   }
 }
@@ -319,7 +326,7 @@ test "nor does any order of the tasks do harm" {
     machines: [
       Machine { kind: :brakes, travel: 1, braking: 1 },
       Machine { kind: :brakes, travel: 2, braking: 0 },
-      Machine { kind: each(Kind.brakes, :ignores_stop), travel: 7, braking: 6 },
+      Machine { kind: each(Kind.brakes, :ignores_stop, :panics_on_stop), travel: 7, braking: 6 },
     ],
     cues: [ModelCue { at: 1, unit: 0 }, ModelCue { at: 1, unit: 2 }, ModelCue { at: 2, unit: 2 }],
   }
@@ -327,8 +334,8 @@ test "nor does any order of the tasks do harm" {
   limit = each(0, 1)
   calls: List<Call> = [:jump_to(0), :pause(1), :nudge(1), :pause(1), :nudge(1), :jump_to(1)]
 
-  // A panic would end a move before it tells the Floor, which would then still count it as running.
-  // moving.tests has a move that panics.
+  // An injected panic would end a move before it tells the Floor, which would then still count it
+  // as running.
   simulate(except: [:task_panic], () => {
     expect_no_harm(rig, calls.map(call => TimedCall { call, limit }))
   })
