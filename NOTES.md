@@ -20,6 +20,7 @@
 14. In steady play, a single slip within the jitter tolerance never runs an action or stops a move, and the same cues run in the same order as they would without it.
 15. After a reading, the position is never more than the jitter tolerance ahead of it. So with no tolerance, which is the default, every step backward is a jump.
 16. No move that was asked for before a jump, or before a stop by hand of its scope or of all scopes, starts after it. That holds even if the call that jumps or stops is late.
+17. One move's panic on hearing a stop never keeps another from being told to stop, or from running to its end.
 
 ## Other rules
 - Times may be negative, as in a pre-roll.
@@ -34,7 +35,6 @@
 - The host can ask which scopes are moving, in the order that they were added. A move that's waiting for its turn counts as running, here and for a stop by hand.
 - The host can stop one scope's move or all of them, and waits until they've ended. That recalls nothing and keeps the position. It counts toward the allowance as a call that ran an action, unless it found no move running.
 - Stopping a scope that the player's show doesn't have does nothing, like any stop that finds no move.
-- A move that panics before its first wait, or between hearing of a stop and its next wait, panics the player's call, as an ordinary action does. Any other panic ends just that move.
 - A reading that's behind the position by no more than the jitter tolerance is jitter, even straight after a jump. It recalls nothing, tells no move to stop and keeps the position. A reported jump and the first reading are never jitter.
 - Nothing runs while the readings catch up, and the step of the one that passes the position is measured from the position.
 - Jitter and catching up don't use the allowance, clear it, or keep it from lapsing.

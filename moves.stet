@@ -93,8 +93,17 @@ internal fn Move.start(action: Action, ahead: Run?, can_stop: Bool) -> Move uses
     runs.race(() => action(), () => if turn is :go { stop.wait() })
   })
 
-  // Opening a gate returns once the move has heard, and has ended or has to wait.
-  Move { run, tell_to_stop: () => stop.open(), call_off: () => call_off.open() }
+  Move { run, tell_to_stop: () => open_isolated(stop), call_off: () => call_off.open() }
+}
+
+// Returns once the move behind the gate has heard, and has ended or has to wait. If it panics by
+// then, so does whoever opened the gate, so a unit of its own does that. Stet logs the panic.
+fn open_isolated(gate: Gate) {
+  runs.call(() => gate.open(), undo: () => {}) catch runs.Panicked(_) {
+    // If the host is in a run, a panic that isn't dealt with would go on to whoever woke that.
+    // Dealing with one runs the move's cleanups, which may panic too.
+    while not runs.after_undo().is_empty() {}
+  }
 }
 
 // A gate forgets that it was opened, so a waiting move has to remember what it heard.

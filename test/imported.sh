@@ -61,6 +61,7 @@ END
 stet test src
 
 # In real time, one move brakes for over 5 s after a stop, and another turns on for longer still.
+# A third panics on hearing the stop, which is reported and ends just that move.
 cat >src/main.stet <<'END'
 import shows/timecue { Player, Show }
 import tasks
@@ -74,6 +75,7 @@ fn main() {
   timecue.session(() => {
     var show = Show.new()
     lift = show.add_moving_scope(move_lift)
+    _ = show.add_moving_scope(() => if tasks.sleep(1m) is not :woke { panic("a bad driver") })
     _ = show.add_moving_scope(() => Console.print("turning: {tasks.sleep(10s)}"), can_stop: false)
     var player = Player.new(show)
     player.follow(0s)
@@ -85,5 +87,6 @@ fn main() {
 }
 END
 
-stet run src/main.stet >printed
-printf 'braking: woke\nmoving: 1\nturning: woke\nmoving: 0\n' | diff - printed
+stet run src/main.stet >printed 2>logged || { cat logged; exit 1; }
+grep 'Panic.*a bad driver' logged
+printf 'braking: woke\nmoving: 2\nturning: woke\nmoving: 0\n' | diff - printed

@@ -1,5 +1,6 @@
 // Plays a show whose lift has a bug: its move panics as soon as it's told to stop.
 
+import runs
 import sim
 import tasks
 import timecue { Player, ScopeId, Show }
@@ -66,6 +67,28 @@ test "so do a cue and a stop of just that scope, and the other moves run to thei
   })
 
   expect Diary.take_log() == "{recall}end truck (5s), end revolve (8s)"
+}
+
+test "the panic doesn't reach whoever started the host's run, even if a cleanup panics too" {
+  (panics, has_bad_cleanup) = each((1, false), (2, true))
+  sim.allow_panics(panics)
+  timecue.session(() => {
+    _ = runs.start(() => {
+      var show = Show.new()
+      _ = show.add_moving_scope(() => {
+        _exit = runs.on_exit(() => if has_bad_cleanup { panic("so has its cleanup") })
+        move_lift()
+      })
+
+      var player = Player.new(show)
+      Diary.set_clock(0s)
+      player.follow(0s)
+      player.stop_all_moves()
+      Diary.note("stopped")
+    })
+  })
+
+  expect Diary.take_log() == "start lift (0s), stopped (0s)"
 }
 
 unique type Power {} cleanup switch_off()
