@@ -16,6 +16,7 @@ echo "  may use Clock, tasks" >>package.stet
 for file in "$package"/tests/*.tests; do
   sed 's|^import timecue|import shows/timecue|' "$file" >"src/${file##*/}"
 done
+echo "pub const is_imported = true" >src/importing.tests
 
 # What README.md says of a move that shields itself in a scope that can stop.
 cat >src/shielded.tests <<'END'
