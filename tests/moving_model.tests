@@ -2,9 +2,11 @@
 // the rules, and the others look only for harm on the stage.
 
 import clock { Timer }
+import runs
 import sim
 import tasks
 import timecue { Player, ScopeId, Show }
+import ./importing { is_imported }
 
 type Unit = Int where 0 <= it <= 2
 type Second = Int where 0 <= it <= 8
@@ -25,6 +27,7 @@ type Units {
   log: List<Text> = [],
   is_busy: [Bool; 3] = [false; 3],
   states: [Int?; 3] = [none; 3],
+  last_starts: [MonotonicTime; 3] = [MonotonicTime.distant_past(); 3],
   overlaps: Int = 0,
   cuts: Int = 0,
 
@@ -42,6 +45,7 @@ fn Units.set_off(edit self, unit: Unit, state: Int) {
   if @is_busy[unit] { @overlaps += 1 }
   @is_busy[unit] = true
   @states[unit] = none
+  @last_starts[unit] = Clock.monotonic()
   @log.push("{unit} starts {state}")
 }
 
@@ -349,4 +353,74 @@ test "a stop or a jump may come just as a waiting move's turn does, in any order
   prompt: List<Call> = [:pause(2), each(Call.stop(0), :stop_all, :jump_to(0))]
   calls = late.map(call => TimedCall { call, limit: 0 }) + prompt.map(call => TimedCall { call })
   simulate(except: [:task_panic], () => expect_no_harm(rig, calls))
+}
+
+// How a session is canceled from outside, and how its host carries on.
+data Shutdown { at: Second, is_deadline: Bool, is_host_shielded: Bool, is_host_in_a_run: Bool }
+
+fn Shutdown.play(self, rig: Rig, calls: [TimedCall], extra: Duration) {
+  var host = Host.new(rig, extra, longest_step: forever)
+  for TimedCall { call, limit } in calls {
+    time = limit.map(seconds => seconds * 1s) else forever
+    if @is_host_shielded {
+      tasks.uncanceled(forever, () => _ = tasks.within(time, () => host.make(call)))
+    } else {
+      _ = tasks.within(time, () => host.make(call))
+    }
+  }
+}
+
+fn Shutdown.run_session(self, rig: Rig, calls: [TimedCall], extra: Duration) {
+  timecue.session(() => if @is_host_in_a_run {
+    _ = runs.start(() => @play(rig, calls, extra) catch _ { panic("each cue has one action") })
+  } else {
+    @play(rig, calls, extra)
+  })
+}
+
+fn Shutdown.expect_no_harm(self, rig: Rig, calls: [TimedCall], extra: Duration) {
+  var canceled = Clock.monotonic() + @at * 1s
+  if @is_deadline {
+    _ = tasks.within(@at * 1s, () => @run_session(rig, calls, extra))
+  } else {
+    (_, canceled) = tasks.race(
+      () => @run_session(rig, calls, extra),
+      () => {
+        _ = Timer.sleep(@at * 1s)
+        Clock.monotonic()
+      },
+    )
+  }
+
+  expect Floor.overlaps == 0 and Floor.is_busy == [false; 3]
+  for unit, machine in rig.machines {
+    if is_imported and machine.kind is not :ordinary {
+      expect Floor.last_starts[unit] < canceled + 5s
+    }
+  }
+}
+
+test "in a canceled session, no unit has two moves at once, or starts one once 5 s have passed" (
+  shutdown: Shutdown,
+  rig: Rig,
+  calls: List<TimedCall>,
+  are_moves_long: Bool,
+) {
+  shutdown.expect_no_harm(rig, calls, extra: if are_moves_long { 7s } else { 0s })
+}
+
+// Three moves are waiting when the cancel comes, and a fourth is asked for after it.
+test "nor does any order of the tasks do harm in a canceled session" {
+  shutdown = Shutdown {
+    at: 6,
+    is_deadline: each(true, false),
+    is_host_shielded: true,
+    is_host_in_a_run: each(true, false),
+  }
+
+  machine = Machine { kind: each(Kind.brakes, :ignores_stop), travel: 7, braking: 7 }
+  rig = Rig { machines: [machine; 3], cues: [1, 1, 1, 2].map(at => ModelCue { at, unit: 0 }) }
+  calls: List<Call> = [:jump_to(0), :nudge(1), :pause(2), :nudge(1)]
+  timed = calls.map(call => TimedCall { call, limit: if call is :pause(_) { none } else { 0 } })
+  simulate(except: [:task_panic], () => shutdown.expect_no_harm(rig, timed, extra: 7s))
 }
