@@ -22,6 +22,7 @@ echo "pub const is_imported = true" >src/importing.tests
 cat >src/shielded.tests <<'END'
 import runs
 import shows/timecue { Action, Player, Show }
+import sim
 import tasks
 
 fn turn_shielded() { _ = tasks.uncanceled(forever, () => tasks.sleep(8s)) }
@@ -58,6 +59,23 @@ expect timecue.session(() => running_time(brake_in_new_tasks_inside_a_shield)) =
 expect runs.scope(() => running_time(turn_shielded)) == 8s
 expect runs.scope(() => running_time(brake_in_a_task)) == 8.4s
 expect runs.scope(() => running_time(brake_in_new_tasks)) == 8.4s
+
+unique type SafetyBrake { is_shielded: Bool } cleanup brake_for_an_hour(is_shielded)
+
+fn brake_for_an_hour(is_shielded: Bool) {
+  _ = if is_shielded { tasks.uncanceled(forever, () => tasks.sleep(1h)) } else { tasks.sleep(1h) }
+}
+
+test "the cleanup of a move that panicked gets 5 s, or 10 s if it shields itself" {
+  (is_shielded, expected) = each((false, 5.4s), (true, 10.4s))
+  sim.allow_panics(1)
+  time = timecue.session(() => running_time(() => {
+    _brake = SafetyBrake { is_shielded }
+    if tasks.sleep(1m) is not :woke { panic("a bad driver") }
+  }))
+
+  expect time == expected
+}
 END
 stet test src
 

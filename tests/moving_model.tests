@@ -66,6 +66,14 @@ fn wait_in_full(time: Duration) {
   if tasks.uncanceled(forever, () => Timer.sleep(time)) is not :woke { Floor.cut_short() }
 }
 
+// A machine whose driver has panicked is halted by this cleanup.
+unique type SafetyBrake { unit: Unit } cleanup halt(unit, tick * 2)
+
+fn halt(unit: Unit, braking: Duration) {
+  wait_in_full(braking)
+  Floor.end(unit, none)
+}
+
 fn travel(unit: Unit, state: Int, machine: Machine, extra: Duration) {
   Floor.set_off(unit, state)
   match machine.kind {
@@ -75,13 +83,11 @@ fn travel(unit: Unit, state: Int, machine: Machine, extra: Duration) {
     }
     :brakes => if Timer.sleep(machine.travel * 1s + extra) is not :woke {
       Floor.brake(unit)
-      wait_in_full(machine.braking * 1s + extra * 2)
-      Floor.end(unit, none)
-      return
+      return halt(unit, machine.braking * 1s + extra * 2)
     }
     :panics_on_stop => if Timer.sleep(machine.travel * 1s + extra) is not :woke {
       Floor.brake(unit)
-      Floor.end(unit, none)
+      _brake = SafetyBrake { unit }
       sim.allow_panics(1)
       panic("the driver has a bug")
     }
@@ -167,7 +173,7 @@ fn Model.tell(edit self, unit: Unit) {
   @log.push("{unit} brakes")
   @is_braking[unit] = true
   machine = @rig.machines[unit]
-  @ends[unit] = if machine.kind is :brakes { @now + machine.braking * 1s + tick * 2 } else { @now }
+  @ends[unit] = @now + tick * 2 + if machine.kind is :brakes { machine.braking * 1s } else { 0s }
 }
 
 fn Model.stop(edit self, units: [Unit]) {
