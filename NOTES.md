@@ -4,8 +4,8 @@
 - **Should slips that add up to more than the jitter tolerance be a jump?** The ticket measures a slip "from one reading to the next". By that, a rewind made a frame at a time would be jitter however far it went: nothing would be restored, and no cue would run as the scene was played again. That breaks rules 2, 4 and 6, so a slip is measured from the player's position. With 80 ms, the readings 10, 9.96, 9.92, 9.88 jump at the last. The two ways only differ when a reading slips again before the readings have caught up, and ends more than the tolerance behind.
 
 ## Rules that must always hold
-1. After any jump, each scope is recalled once, to its latest cue at or before the new position, or to its starting state if it has none. Rule 16 outranks this.
-2. In continuous play, every cue's recall runs exactly once, in timecode order. If the host's call is canceled or late, other scopes' actions may run ahead of a move that's waiting for its turn, and rule 16 may call that off.
+1. After any jump, each scope is recalled once, to its latest cue at or before the new position, or to its starting state if it has none. Rules 16 and 18 outrank this.
+2. In continuous play, every cue's recall runs exactly once, in timecode order. If the host's call is canceled or late, other scopes' actions may run ahead of a move that's waiting for its turn, and rule 16 may call that off. Rule 18 outranks this too.
 3. A cue that a jump skipped doesn't run separately as play goes on.
 4. A backward jump restores earlier values, just as a forward one does.
 5. Nothing is ever recalled from a cue that the timecode hasn't reached.
@@ -13,7 +13,7 @@
 7. In steady play at up to 125% speed, every cue's recall runs exactly once and in order, however slow the actions are, and whichever readings are lost while they run, so long as the host then carries on at once, with a fresh reading within `longest_step`. A slip isn't fresh.
 8. A step forward from the position that's longer than `longest_step` plus the allowance is always a jump, and its skipped cues don't run separately.
 9. Text that's marked as drop-frame is never given a position at a rate that doesn't drop.
-10. A player never has two moves running for one scope, so a replaced move never acts after its replacement starts.
+10. A player never has two moves running for one scope, even in a canceled session, so a replaced move never acts after its replacement starts.
 11. A move holds up the player only until its first wait, and while a cue, a jump or a stop by hand waits for it to end.
 12. In a program that imports the package, a move of a scope with `can_stop: false` runs to its end, however long that takes, unless the whole session is canceled.
 13. Its replacement doesn't start before then, and a stop by hand doesn't return, unless the host's own call is canceled or late.
@@ -21,6 +21,7 @@
 15. After a reading, the position is never more than the jitter tolerance ahead of it. So with no tolerance, which is the default, every step backward is a jump.
 16. No move that was asked for before a jump, or before a stop by hand of its scope or of all scopes, starts after it. That holds even if the call that jumps or stops is late.
 17. One move's panic on hearing a stop never keeps another from being told to stop, or from running to its end.
+18. In a program that imports the package, no move starts once the session has been canceled for 5 s.
 
 ## Other rules
 - Times may be negative, as in a pre-roll.

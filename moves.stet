@@ -87,6 +87,9 @@ internal fn Move.start(action: Action, ahead: Run?, can_stop: Bool) -> Move uses
     turn = if ahead is some(earlier) { wait_for_turn(earlier, stop, call_off) } else { Turn.go }
     if turn is :called_off { return }
 
+    // In a canceled session, a run still begins, and a wait for one that has ended still succeeds.
+    runs.end_if_stopped()
+
     // A move couldn't ignore a stop by itself, since in a package's scope, Stet ends a
     // `tasks.uncanceled` 5 s after a cancel that comes during it.
     if not can_stop { return action() }
