@@ -10,7 +10,7 @@
 4. A backward jump restores earlier values, just as a forward one does.
 5. Nothing is ever recalled from a cue that the timecode hasn't reached.
 6. Once the moves have ended, the stage is the same at a position, whether it was played to or jumped to, unless the host stopped one by hand.
-7. In steady play at up to 125% speed, every cue's recall runs exactly once and in order, however slow the actions are, and whichever readings are lost while they run, so long as the host then carries on at once, with a fresh reading within `longest_step`. A slip isn't fresh.
+7. In steady play at up to 125% speed, every cue's recall runs exactly once and in order, however slow the actions are, and whichever readings are lost while they run, so long as the host then carries on at once, with a fresh reading within `longest_step` of the last action's end, and the timecode has moved on by no more than `longest_step` since then. A slip isn't fresh.
 8. A step forward from the position that's longer than `longest_step` plus the allowance is always a jump, and its skipped cues don't run separately.
 9. Text that's marked as drop-frame is never given a position at a rate that doesn't drop.
 10. A player never has two moves running for one scope, even in a canceled session, so a replaced move never acts after its replacement starts.

@@ -80,8 +80,9 @@ internal fn jitter_does_nothing(edit player: Player, reading: Duration) uses Clo
 }
 
 // A player that's ready for wherever the timecode has really got to takes the next reading for
-// play, whichever were lost before it. It's then ready for wherever the timecode gets to while that
-// reading's actions run, so the law applies again to the reading after.
+// play, whichever were lost before it, if that's no more than `longest_step` further on. It's then
+// ready for wherever the timecode gets to while that reading's actions run, so the law applies
+// again to the reading after.
 internal fn steady_play_goes_on(edit player: Player, timecode: Duration, reading: Duration)
     uses Clock, tasks {
   proved require is_ready_for(player, timecode)

@@ -177,10 +177,10 @@ test "steady play runs each cue once and in order, whatever is slow or lost" (
   waits: Waits,
   stretches: List<Stretch>,
 ) {
-  // At 125% speed, a reading every 400 ms is a step of exactly the default `longest_step`.
-  interval = each(40ms, 400ms)
+  // At 125% speed, each of the longer intervals is a step of exactly its `longest_step`.
+  (interval, longest_step) = each((40ms, 500ms), (400ms, 500ms), (500ms, 625ms))
   timecue.session(() => {
-    var player = Player.new(programmed(cues, waits))
+    var player = Player.new(programmed(cues, waits), longest_step)
     var position = -3s, arrival = Clock.monotonic(), last_given = position
     player.follow(position)
     for stretch in stretches {

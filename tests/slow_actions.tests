@@ -231,6 +231,29 @@ test "a full queue may lose readings, at up to 125% speed" {
   })
 }
 
+// The timecode is at 11.25 s when the slow action ends, and goes on at 125% speed.
+test "in fast play, the timecode mustn't move on by more than longest_step after the last action" {
+  (longest_step, pause, position, expected) = each(
+    (500ms, 400ms, 11.75s, "thunder, rain"),
+    (500ms, 440ms, 11.8s, "rain"),
+    (625ms, 500ms, 11.875s, "thunder, rain"),
+  )
+  timecue.session(() => {
+    var show = Show.new()
+    sound = show.add_scope(() => {})
+    show.attach(show.add_cue(10s), sound, () => _ = Timer.sleep(1s))
+    show.attach(show.add_cue(10.5s), sound, () => Stage.set("thunder"))
+    show.attach(show.add_cue(11s), sound, () => Stage.set("rain"))
+
+    var player = Player.new(show, longest_step)
+    player.jump_to(9.96s)
+    player.follow(10s)
+    _ = Timer.sleep(pause)
+    player.follow(position)
+    expect Stage.take_log().join(", ") == expected
+  })
+}
+
 test "with a longest_step of forever, a host may lose readings at any speed" {
   timecue.session(() => {
     var player = Player.new(slow_show(), longest_step: forever)
