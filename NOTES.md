@@ -1,7 +1,7 @@
 # Notes
 
 ## Open questions about the spec
-- **Should slips that add up to more than the jitter tolerance be a jump?** The ticket measures a slip "from one reading to the next". By that, a rewind made a frame at a time would be jitter however far it went: nothing would be restored, and no cue would run as the scene was played again. That breaks rules 2, 4 and 6, so a slip is measured from the player's position. With 80 ms, the readings 10, 9.96, 9.92, 9.88 jump at the last. The two ways only differ when a reading slips again before the readings have caught up, and ends more than the tolerance behind.
+None.
 
 ## Rules that must always hold
 1. After any jump, each scope is recalled once, to its latest cue at or before the new position, or to its starting state if it has none. Rules 16 and 18 outrank this.
@@ -37,5 +37,6 @@
 - The host can stop one scope's move or all of them, and waits until they've ended. That recalls nothing and keeps the position. It counts toward the allowance as a call that ran an action, unless it found no move running.
 - Stopping a scope that the player's show doesn't have does nothing, like any stop that finds no move.
 - A reading that's behind the position by no more than the jitter tolerance is jitter, even straight after a jump. It recalls nothing, tells no move to stop and keeps the position. A reported jump and the first reading are never jitter.
+- A slip is measured from the position, and not from the reading before, so slips that add up to more than the tolerance are a jump.
 - Nothing runs while the readings catch up, and the step of the one that passes the position is measured from the position.
 - Jitter and catching up don't use the allowance, clear it, or keep it from lapsing.
