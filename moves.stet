@@ -100,9 +100,11 @@ internal fn Move.start(action: Action, ahead: Run?, can_stop: Bool) -> Move uses
 }
 
 // Returns once the move behind the gate has heard, and has ended or has to wait. If it panics by
-// then, so does whoever opened the gate, so a unit of its own does that. Stet logs the panic.
+// then, so does whoever opened the gate, so a run of its own does that. Stet logs the panic.
+//
+// `runs.call` is cheaper, but counts as a wait, and Stet only allows a late host so many of those.
 fn open_isolated(gate: Gate) {
-  runs.call(() => gate.open(), undo: () => {}) catch runs.Panicked(_) {
+  _ = runs.try_start(() => gate.open()) catch runs.Panicked(_) {
     // If the host is in a run, a panic that isn't dealt with would go on to whoever woke that.
     // Dealing with one runs the move's cleanups, which may panic too.
     while not runs.after_undo().is_empty() {}
@@ -140,5 +142,6 @@ fn outwait(run: Run, gate: Gate) -> Bool {
 
 // If the host's task is canceled or late, Stet ends this wait 5 s after that.
 fn Move.wait(self) {
+  if not @run.is_running() { return }
   as_cleanup(() => @run.wait()) catch _ {}
 }

@@ -323,6 +323,27 @@ test "a move that a cue replaces while it waits for its turn is still started, a
       + "start up (70.4s), reach up (75.4s)"
 }
 
+// Stet ends a run that tries to wait some 1,000 times once it's 5 s past its deadline.
+test "a very late host that's in a run still tells every move to stop" {
+  timecue.session(() => {
+    _ = runs.start(() => {
+      var show = Show.new()
+      for _ in 0..1200 { _ = show.add_moving_scope(() => _ = Timer.sleep(1h)) }
+      var player = Player.new(show)
+      player.follow(0s)
+      _ = tasks.within(0s, () => {
+        _ = Timer.sleep(1s)
+        _ = tasks.uncanceled(forever, () => Timer.sleep(6s))
+        player.stop_all_moves()
+      })
+
+      Diary.note("{player.moving_scopes().size} moving")
+    })
+  })
+
+  expect Diary.take_log().starts_with("0 moving")
+}
+
 test "a session that's canceled stops its moves, and waits for them to brake" {
   _ = tasks.within(62s, () => timecue.session(() => {
     var theatre = Theatre.new()
