@@ -1,4 +1,4 @@
-// Cancels a session at 1 s, while a revolve is turning.
+// Cancels a session from outside, while a revolve is turning.
 
 import runs
 import tasks
@@ -38,6 +38,30 @@ test "moves that are waiting for their turns never start" {
 
   end = if is_imported { 6s } else { 7s }
   expect Diary.take_log() == "start front (0s), end front ({end})"
+}
+
+test "nor do they if the host has returned, and the move ahead ends as soon as it's canceled" {
+  can_stop = each(true, false)
+  simulate(except: [:task_panic], () => {
+    _ = tasks.within(6s, () => timecue.session(() => {
+      var show = Show.new()
+      revolve = show.add_moving_scope(() => wait_to_be_cut_short(can_stop), can_stop)
+      for cue in 1..=3 {
+        show.attach(show.add_cue(cue * 100ms), revolve, () => turn("{cue}", 1s))
+      }
+
+      var player = Player.new(show)
+      player.follow(0s)
+      _ = tasks.within(0s, () => player.follow(300ms))
+    }))
+
+    expect Diary.take_log() == ""
+  })
+}
+
+fn wait_to_be_cut_short(can_stop: Bool) {
+  _ = tasks.sleep(1m)
+  if can_stop { _ = tasks.uncanceled(forever, () => tasks.sleep(1m)) }
 }
 
 test "a host that shields itself and plays on starts no move once 5 s have passed" {
