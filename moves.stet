@@ -15,7 +15,7 @@ internal fn Moves.new() -> Moves { Moves {} }
 internal fn Moves.start(edit self, scope: ScopeId, action: Action, launch: Launcher) uses tasks {
   edit queue = @queues.get_or_insert(scope, Deque())
   if latest(edit queue) is some(replaced) {
-    replaced.tell_to_stop()
+    replaced.tell(:stop)
     replaced.wait()
   }
 
@@ -65,15 +65,16 @@ fn Moves.unfinished(self, scopes: [ScopeId]) -> List<Move> {
 // Calls off the moves that are waiting for their turns, and tells the others to stop.
 fn halt(moves: [Move]) {
   // The last goes first, since the end of one move gives the next its turn.
-  for move in reverse moves { move.call_off() }
-  for move in moves { move.tell_to_stop() }
+  for move in reverse moves { move.tell(:call_off) }
+  for move in moves { move.tell(:stop) }
 }
 
 // A move that can stop is told to by opening a gate, which wins a race against it. Stopping its run
 // would cut its braking short, since a package's runs only get 5 s after a stop.
-//
-// `call_off` ends a move that's waiting for its turn, and does nothing to one that has begun.
-internal type Move { run: Run, tell_to_stop: later fn(), call_off: later fn() }
+internal type Move { run: Run, tell: later fn(Order) }
+
+// Calling off ends a move that's waiting for its turn, and does nothing to one that has begun.
+type Order = stop | call_off
 
 // Calls `Move.start` for one scope. The prover won't try a claim about the calls of a function that
 // starts or wakes a run. So the player does both by stored functions, which it treats as it does an
@@ -96,7 +97,7 @@ internal fn Move.start(action: Action, ahead: Run?, can_stop: Bool) -> Move uses
     runs.race(() => action(), () => if turn is :go { stop.wait() })
   })
 
-  Move { run, tell_to_stop: () => open_isolated(stop), call_off: () => call_off.open() }
+  Move { run, tell: order => if order is :stop { open_isolated(stop) } else { call_off.open() } }
 }
 
 // Returns once the move behind the gate has heard, and has ended or has to wait. If it panics by
