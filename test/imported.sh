@@ -13,10 +13,11 @@ stet new . tool empty >/dev/null
 stet add "$package" shows/timecue >/dev/null
 echo "  may use Clock, tasks" >>package.stet
 
-for file in "$package"/tests/*.tests; do
-  sed 's|^import timecue|import shows/timecue|' "$file" >"src/${file##*/}"
+mkdir src/support
+for file in "$package"/tests/*.tests "$package"/tests/support/*.tests; do
+  sed 's|^import timecue|import shows/timecue|' "$file" >"src/${file#"$package"/tests/}"
 done
-echo "pub const is_imported = true" >src/importing.tests
+echo "pub const is_imported = true" >src/support/importing.tests
 
 # What README.md says of a move that shields itself in a scope that can stop.
 cat >src/shielded.tests <<'END'

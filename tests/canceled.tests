@@ -3,8 +3,8 @@
 import runs
 import tasks
 import timecue { Player, Show }
-import ./diary { Diary, Entries }
-import ./importing { is_imported }
+import ./support/diary { Diary, Entries }
+import ./support/importing { is_imported }
 
 with Diary = Entries {}
 

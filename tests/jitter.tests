@@ -4,7 +4,7 @@ import clock { Timer }
 import tasks
 import timecue { Player, Show }
 import timecue/smpte { FrameRate }
-import ./stage { FakeStage, Stage }
+import ./support/stage { FakeStage, Stage }
 
 with Stage = FakeStage {}
 

@@ -1,5 +1,5 @@
 import timecue { Player, Show }
-import ./stage { FakeStage, Stage, tempest }
+import ./support/stage { FakeStage, Stage, tempest }
 
 with Stage = FakeStage {}
 

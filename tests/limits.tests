@@ -5,8 +5,8 @@ import runs
 import tasks
 import timecue { Player, Show }
 import timecue/smpte { FrameRate }
-import ./diary { Diary, Entries }
-import ./stage { FakeStage, Stage }
+import ./support/diary { Diary, Entries }
+import ./support/stage { FakeStage, Stage }
 
 with Diary = Entries {}, Stage = FakeStage {}
 

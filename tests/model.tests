@@ -2,7 +2,7 @@
 
 import clock { Timer }
 import timecue { CueId, Player, ScopeId, Show }
-import ./stage { FakeStage, Stage }
+import ./support/stage { FakeStage, Stage }
 
 with Stage = FakeStage {}
 

@@ -6,7 +6,7 @@ import runs
 import sim
 import tasks
 import timecue { Player, ScopeId, Show }
-import ./importing { is_imported }
+import ./support/importing { is_imported }
 
 type Unit = Int where 0 <= it <= 2
 type Second = Int where 0 <= it <= 8

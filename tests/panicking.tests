@@ -4,7 +4,7 @@ import runs
 import sim
 import tasks
 import timecue { Player, ScopeId, Show }
-import ./diary { Diary, Entries }
+import ./support/diary { Diary, Entries }
 
 with Diary = Entries {}
 

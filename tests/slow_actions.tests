@@ -2,7 +2,7 @@ import clock { Timer }
 import runs
 import tasks
 import timecue { Player, Show }
-import ./stage { FakeStage, Stage }
+import ./support/stage { FakeStage, Stage }
 
 with Stage = FakeStage {}
 

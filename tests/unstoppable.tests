@@ -2,7 +2,7 @@
 
 import tasks
 import timecue { Player, ScopeId, Show }
-import ./diary { Diary, Entries }
+import ./support/diary { Diary, Entries }
 
 with Diary = Entries {}
 
