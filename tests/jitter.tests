@@ -1,20 +1,14 @@
 // Plays a thunderclap and a lift from a source whose readings slip back.
 
 import clock { Timer }
-import tasks
 import timecue { Player, Show }
 import timecue/smpte { FrameRate }
+import ./support/machine { Event, usual_lift }
 import ./support/stage { FakeStage, Stage }
 
 with Stage = FakeStage {}
 
-fn raise_lift() {
-  Stage.set("start up")
-  if Timer.sleep(5s) is :woke { return }
-  Stage.set("brake up")
-  _ = tasks.uncanceled(forever, () => Timer.sleep(1s))
-  Stage.set("halt up")
-}
+fn report_rise(event: Event) { Stage.set("{event.words} up") }
 
 fn storm(thunder_time: Duration = 0s) -> Show {
   var show = Show.new()
@@ -25,7 +19,7 @@ fn storm(thunder_time: Duration = 0s) -> Show {
     if thunder_time > 0s { _ = Timer.sleep(thunder_time) }
   })
 
-  show.attach(show.add_cue(10.04s), lift, raise_lift)
+  show.attach(show.add_cue(10.04s), lift, () => usual_lift.move(report_rise))
   show
 }
 

@@ -3,70 +3,66 @@
 import runs
 import sim
 import tasks
-import timecue { Player, ScopeId, Show }
+import timecue { Player, Show }
 import ./support/diary { Diary, Entries }
+import ./support/machine { Machine }
+import ./support/theatre { Part, Theatre }
 
 with Diary = Entries {}
 
-fn move_lift() {
-  Diary.note("start lift")
-  if tasks.sleep(5s) is not :woke { panic("the lift's driver has a bug") }
-}
+const faulty_lift = Machine { travel: 5s, has_bug: true }
 
-fn travel(name: Str, time: Duration) {
-  Diary.note("start {name}")
-  if tasks.sleep(time) is not :woke { _ = tasks.uncanceled(forever, () => tasks.sleep(1s)) }
-  Diary.note("end {name}")
-}
+// Returns once the lift, a truck and a revolve that can't stop have all been moving for 1 s.
+fn with_three_moving(lift: Machine = faulty_lift) -> Theatre {
+  revolve = Machine { travel: 8s, braking: 1s, can_stop: false }
+  var theatre = Theatre.new([
+    Part {
+      department: :lift,
+      machine: lift,
+      start: "up",
+      cues: [(100ms, "down")],
+      at_once: ["down"],
+    },
+    Part { department: :truck, machine: Machine { travel: 5s, braking: 1s }, start: "on" },
+    Part { department: :revolve, machine: revolve, start: "side" },
+  ])
 
-type Theatre { player: Player, lift: ScopeId }
-
-// Returns once all three have been moving for 1 s.
-fn Theatre.new(take lift_move: later fn()) -> Theatre {
-  var show = Show.new()
-  lift = show.add_moving_scope(lift_move)
-  _ = show.add_moving_scope(() => travel("truck", 5s))
-  _ = show.add_moving_scope(() => travel("revolve", 8s), can_stop: false)
-  show.attach(show.add_cue(100ms), lift, () => Diary.note("lower lift"))
-
-  var player = Player.new(show)
-  Diary.set_clock(0s)
-  player.follow(0s)
+  theatre.player.follow(0s)
   _ = tasks.sleep(1s)
-  expect Diary.take_log() == "start lift (0s), start truck (0s), start revolve (0s)"
+  expect Diary.take_log() == "start up (0s), start on (0s), start side (0s)"
   sim.allow_panics(1)
-  Theatre { player, lift }
+  theatre
 }
 
 test "a stop by hand carries on past a move that panics on hearing it" {
   timecue.session(() => {
-    var theatre = Theatre.new(move_lift)
+    var theatre = with_three_moving()
     theatre.player.stop_all_moves()
-    expect Diary.take_log() == "end truck (2s), end revolve (8s)" and Diary.now() == 8s
-    expect theatre.player.moving_scopes() == [] and sim.panic_count() == 1
+    expect Diary.take_log() == "brake on (1s), halt on (2s), reach side (8s)" and Diary.now() == 8s
+    expect theatre.moving() == [] and sim.panic_count() == 1
   })
 }
 
 test "so does a jump" {
   timecue.session(() => {
-    var theatre = Theatre.new(move_lift)
+    var theatre = with_three_moving()
     if each(true, false) { theatre.player.jump_to(0s) } else { theatre.player.follow(-1s) }
     expect Diary.take_log()
-      == "start lift (1s), end truck (2s), start truck (2s), end truck (7s), "
-        + "end revolve (8s), start revolve (8s)"
+      == "brake on (1s), start up (1s), halt on (2s), start on (2s), reach up (6s), "
+        + "reach on (7s), reach side (8s), start side (8s)"
     expect sim.panic_count() == 1
   })
 }
 
 test "so do a cue and a stop of just that scope, and the other moves run to their ends" {
-  (is_cue, recall) = each((true, "lower lift (1s), "), (false, ""))
+  (is_cue, recall) = each((true, "start down (1s), "), (false, ""))
   timecue.session(() => {
-    var theatre = Theatre.new(move_lift)
-    if is_cue { theatre.player.follow(100ms) } else { theatre.player.stop_move(theatre.lift) }
+    var theatre = with_three_moving()
+    if is_cue { theatre.player.follow(100ms) } else { theatre.stop(:lift) }
     expect Diary.now() == 1s and sim.panic_count() == 1
   })
 
-  expect Diary.take_log() == "{recall}end truck (5s), end revolve (8s)"
+  expect Diary.take_log() == "{recall}reach on (5s), reach side (8s)"
 }
 
 test "the panic doesn't reach whoever started the host's run, even if a cleanup panics too" {
@@ -77,7 +73,7 @@ test "the panic doesn't reach whoever started the host's run, even if a cleanup 
       var show = Show.new()
       _ = show.add_moving_scope(() => {
         _exit = runs.on_exit(() => if has_bad_cleanup { panic("so has its cleanup") })
-        move_lift()
+        faulty_lift.move_to("up")
       })
 
       var player = Player.new(show)
@@ -88,27 +84,16 @@ test "the panic doesn't reach whoever started the host's run, even if a cleanup 
     })
   })
 
-  expect Diary.take_log() == "start lift (0s), stopped (0s)"
-}
-
-unique type Power {} cleanup switch_off()
-
-fn switch_off() {
-  _ = tasks.sleep(3s)
-  Diary.note("switch off")
+  expect Diary.take_log() == "start up (0s), stopped (0s)"
 }
 
 test "the panicked move's cleanup holds up its own recall, and no other move's braking" {
   timecue.session(() => {
-    var theatre = Theatre.new(() => {
-      _power = Power {}
-      move_lift()
-    })
-
+    var theatre = with_three_moving(Machine { ..faulty_lift, switching_off: 3s })
     theatre.player.jump_to(0s)
     expect Diary.take_log()
-      == "end truck (2s), switch off (4s), start lift (4s), start truck (4s), "
-        + "end revolve (8s), start revolve (8s)"
+      == "brake on (1s), halt on (2s), switch off (4s), start up (4s), start on (4s), "
+        + "reach side (8s), start side (8s)"
   })
 }
 
