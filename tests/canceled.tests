@@ -1,4 +1,4 @@
-// Cancels a session from outside, while a revolve is turning.
+// Cancels a session from outside, while moves are running.
 
 import tasks
 import timecue
@@ -9,11 +9,25 @@ import ./support/theatre { Theatre }
 
 with Diary = Entries {}
 
+test "a session that's canceled stops its moves, and waits for them to brake" {
+  _ = tasks.within(62s, () => timecue.session(() => {
+    var theatre = Theatre.before_the_scene()
+    _ = theatre.play_to(10.4s)
+  }))
+
+  expect Diary.take_log() == "brake up (11.96s), halt up (12.96s)"
+}
+
+test "a session that's canceled stops even a move that can't stop" {
+  _ = tasks.within(1s, () => timecue.session(() => _ = Theatre.on_a_long_turn()))
+  expect Diary.take_log() == "cut short front (1s)"
+}
+
 const cues: List<(Duration, Text)> = [(100ms, "1"), (200ms, "2"), (300ms, "3")]
 
 fn sleep_until(time: Duration) { _ = tasks.sleep(time - Diary.now()) }
 
-test "moves that are waiting for their turns never start" {
+test "in a canceled session, moves that are waiting for their turns never start" {
   _ = tasks.within(1s, () => timecue.session(() => {
     var theatre =
       Theatre.with_a_revolve(Machine { travel: 20s, braking: 1s, can_stop: false }, cues)
@@ -24,7 +38,7 @@ test "moves that are waiting for their turns never start" {
   expect Diary.take_log() == "brake front (6s), {end}"
 }
 
-test "nor do they if the host has returned, and the move ahead ends as soon as it's canceled" {
+test "waiting moves never start if the session is canceled after its host has returned" {
   revolve = each(Machine { travel: 1m, braking: 1m }, Machine { travel: 1m, can_stop: false })
   simulate(except: [:task_panic], () => {
     _ = tasks.within(6s, () => timecue.session(() => {
@@ -36,7 +50,7 @@ test "nor do they if the host has returned, and the move ahead ends as soon as i
   })
 }
 
-test "a host that shields itself and plays on starts no move once 5 s have passed" {
+test "a host that shields itself and plays on starts no move 5 s after the session is canceled" {
   _ = tasks.within(1s, () => timecue.session(() => {
     revolve = Machine { travel: 1s, braking: 1s, can_stop: each(true, false) }
     var theatre = Theatre.with_a_revolve(revolve, cues)

@@ -331,7 +331,7 @@ test "a unit starts just the moves that are wanted, one at a time, and the stage
   expect_no_harm(rig, calls, extra: if are_moves_long { 7s } else { 0s })
 }
 
-test "nor does any order of the tasks do harm" {
+test "no order of the tasks lets a late host double a move or leave the stage wrong" {
   rig = Rig {
     machines: [
       Machine { kind: :brakes, travel: 1, braking: 1 },
@@ -416,7 +416,7 @@ test "in a canceled session, no unit has two moves at once, or starts one once 5
 }
 
 // Three moves are waiting when the cancel comes, and a fourth is asked for after it.
-test "nor does any order of the tasks do harm in a canceled session" {
+test "no order of the tasks doubles a move or starts one late in a canceled session" {
   shutdown = Shutdown {
     at: 6,
     is_deadline: each(true, false),

@@ -1,4 +1,4 @@
-// Plays a show whose lift has a bug: its move panics as soon as it's told to stop.
+// Plays moves that panic: before their first wait, after it, or on hearing a stop.
 
 import runs
 import sim
@@ -43,7 +43,7 @@ test "a stop by hand carries on past a move that panics on hearing it" {
   })
 }
 
-test "so does a jump" {
+test "a jump carries on past a move that panics on hearing the stop" {
   timecue.session(() => {
     var theatre = with_three_moving()
     if each(true, false) { theatre.player.jump_to(0s) } else { theatre.player.follow(-1s) }
@@ -54,7 +54,7 @@ test "so does a jump" {
   })
 }
 
-test "so do a cue and a stop of just that scope, and the other moves run to their ends" {
+test "a cue or a stop of one scope carries on past its move's panic, and other moves run on" {
   (is_cue, recall) = each((true, "start down (1s), "), (false, ""))
   timecue.session(() => {
     var theatre = with_three_moving()
@@ -65,7 +65,7 @@ test "so do a cue and a stop of just that scope, and the other moves run to thei
   expect Diary.take_log() == "{recall}reach on (5s), reach side (8s)"
 }
 
-test "the panic doesn't reach whoever started the host's run, even if a cleanup panics too" {
+test "a move's panic doesn't reach whoever started the host's run, even if a cleanup panics too" {
   (panics, has_bad_cleanup) = each((1, false), (2, true))
   sim.allow_panics(panics)
   timecue.session(() => {
@@ -87,13 +87,33 @@ test "the panic doesn't reach whoever started the host's run, even if a cleanup 
   expect Diary.take_log() == "start up (0s), stopped (0s)"
 }
 
-test "the panicked move's cleanup holds up its own recall, and no other move's braking" {
+test "a panicked move's cleanup holds up its own recall, and no other move's braking" {
   timecue.session(() => {
     var theatre = with_three_moving(Machine { ..faulty_lift, switching_off: 3s })
     theatre.player.jump_to(0s)
     expect Diary.take_log()
       == "brake on (1s), halt on (2s), switch off (4s), start up (4s), start on (4s), "
         + "reach side (8s), start side (8s)"
+  })
+}
+
+test "a move that panics after its first wait ends alone" {
+  sim.allow_panics(1)
+  timecue.session(() => {
+    var show = Show.new()
+    lift = show.add_moving_scope(() => {
+      _ = tasks.sleep(1s)
+      panic("the lift's driver has a bug")
+    })
+
+    show.attach(show.add_cue(100ms), lift, () => Diary.note("start up"))
+    var player = Player.new(show)
+    Diary.set_clock(0s)
+    player.jump_to(0s)
+    _ = tasks.sleep(2s)
+    expect player.moving_scopes() == []
+    player.follow(100ms)
+    expect Diary.take_log() == "start up (2s)"
   })
 }
 

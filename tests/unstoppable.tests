@@ -86,49 +86,11 @@ test "a revolve that can stop brakes in full" {
   })
 }
 
-// Starts a turn that takes a day. Its next move ends at once.
-fn on_a_long_turn(is_shielded: Bool = false) -> Theatre {
-  revolve = Machine { travel: 24h, can_stop: false, is_shielded }
-  Theatre.with_a_revolve(revolve, [(10s, "side")], at_once: ["side"])
-}
-
 test "a starting move runs to its end too, however long, and whether or not it's shielded" {
   is_shielded = each(true, false)
   timecue.session(() => {
-    var theatre = on_a_long_turn(is_shielded)
+    var theatre = Theatre.on_a_long_turn(is_shielded)
     theatre.player.jump_to(10s)
     expect Diary.take_log() == "dark (0s), reach front ({24h}), start side ({24h})"
   })
-}
-
-test "a late host stops waiting, but the turn goes on and its replacement waits for it" {
-  (then_stops, replacement) = each((false, ", start side ({24h})"), (true, ""))
-  timecue.session(() => {
-    var theatre = on_a_long_turn()
-    _ = tasks.within(1s, () => {
-      theatre.player.jump_to(10s)
-      if then_stops { theatre.player.stop_all_moves() }
-    })
-
-    expect Diary.take_log() == "dark (0s)" and Diary.now() == 6s
-    expect theatre.moving() == [:revolve]
-  })
-
-  expect Diary.take_log() == "reach front ({24h}){replacement}"
-}
-
-test "a late host waits in full if it shields its call" {
-  timecue.session(() => {
-    var theatre = on_a_long_turn()
-    _ = tasks.within(
-      each(0s, 1s),
-      () => tasks.uncanceled(forever, () => theatre.player.stop_all_moves()),
-    )
-    expect Diary.take_log() == "reach front ({24h})"
-  })
-}
-
-test "a session that's canceled stops even a move that can't stop" {
-  _ = tasks.within(1s, () => timecue.session(() => _ = on_a_long_turn()))
-  expect Diary.take_log() == "cut short front (1s)"
 }

@@ -89,6 +89,12 @@ pub fn Theatre.with_a_revolve(
   theatre
 }
 
+// The revolve can't stop, and its starting turn takes a day. Its move at 10 s ends at once.
+pub fn Theatre.on_a_long_turn(is_shielded: Bool = false) -> Theatre {
+  revolve = Machine { travel: 24h, can_stop: false, is_shielded }
+  Theatre.with_a_revolve(revolve, [(10s, "side")], at_once: ["side"])
+}
+
 // Gives the newest reading every 40 ms, and returns what was logged.
 pub fn Theatre.play_to(edit self, end: Duration) -> Text {
   while Diary.now() < end {
