@@ -5,7 +5,9 @@ import sim
 import tasks
 import timecue { Player, Show }
 import ./support/diary { Diary, Entries }
+import ./support/importing { is_imported }
 import ./support/machine { Machine }
+import ./support/stopwatch { running_time }
 import ./support/theatre { Part, Theatre }
 
 with Diary = Entries {}
@@ -95,6 +97,25 @@ test "a panicked move's cleanup holds up its own recall, and no other move's bra
       == "brake on (1s), halt on (2s), switch off (4s), start up (4s), start on (4s), "
         + "reach side (8s), start side (8s)"
   })
+}
+
+unique type SafetyBrake { is_shielded: Bool } cleanup brake_for_an_hour(is_shielded)
+
+fn brake_for_an_hour(is_shielded: Bool) {
+  _ = if is_shielded { tasks.uncanceled(forever, () => tasks.sleep(1h)) } else { tasks.sleep(1h) }
+}
+
+test "the cleanup of a move that panicked gets 5 s, or 10 s if it shields itself" {
+  // The 10 s is Stet's limit on a package, so it doesn't apply in the package's own tests.
+  shielded_end = if is_imported { 10.4s } else { 1h + 400ms }
+  (is_shielded, expected) = each((false, 5.4s), (true, shielded_end))
+  sim.allow_panics(1)
+  time = timecue.session(() => running_time(() => {
+    _brake = SafetyBrake { is_shielded }
+    if tasks.sleep(1m) is not :woke { panic("a bad driver") }
+  }))
+
+  expect time == expected
 }
 
 test "a move that panics after its first wait ends alone" {
