@@ -70,7 +70,7 @@ internal fn jitter_does_nothing(edit player: Player, reading: Duration) uses Clo
   require player.position is some(held) and held - player.jitter_tolerance <= reading <= held
 
   claim Show.run never called and Moves.tell_all_to_stop never called
-  claim never uses Moves.stop
+  claim never uses Moves.stop_and_wait
   claim player.position == old player.position and player.has_same_setup_as(old player)
   claim player.allowance.since == old player.allowance.since
   claim first_clock_reading() is some(now)
@@ -118,7 +118,7 @@ internal fn steady_play_outlasts_a_stop(
 
   spec deadline = old player.allowance.since + old player.longest_step
   claim first_clock_reading() is some(started) and last Clock.monotonic returned ended and {
-    wait = if Moves.stop returned true { (ended - started).micros() } else { 0 }
+    wait = if Moves.stop_and_wait returned true { (ended - started).micros() } else { 0 }
     is_in_reach = (reached.micros() - timecode.micros()) * 100 <= wait * 125
     is_prompt = started <= deadline or old player.position == timecode
     if is_prompt and is_in_reach { is_ready_for(player, reached) }

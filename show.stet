@@ -3,7 +3,7 @@
 pub module
 
 import idmap { Id, IdMap, ManyToMany }
-import ./moves { Launcher, Move, Moves }
+import ./moves { Launcher, Moves, launch }
 
 // Puts one scope into one state. It has to set all of that state, and not adjust what's there,
 // because a jump runs it without the actions that come before it.
@@ -68,7 +68,7 @@ pub fn Show.add_moving_scope(edit self, take start: Action, can_stop: Bool = tru
     uses tasks {
   claim @has_added_scope(old self, result, old start) and @is_moving(result)
 
-  launcher: Launcher = Move.start(_, _, can_stop)
+  launcher: Launcher = launch(_, _, can_stop)
   @scopes.add(Scope { start, launcher })
 }
 
@@ -187,11 +187,11 @@ internal fn Show.run(self, recall: Recall, edit moves: Moves) uses tasks {
 fn Show.perform(self, scope: ScopeId, cue: CueId?, action: Action, edit moves: Moves) uses tasks {
   proved require @stores(Recall { scope, cue }, action)
 
-  claim Moves.start.calls.size == if @is_moving(scope) { 1 } else { 0 }
-  claim before Moves.start(_, moved) { moved == scope }
+  claim Moves.replace.calls.size == if @is_moving(scope) { 1 } else { 0 }
+  claim before Moves.replace(_, moved) { moved == scope }
 
   match @scopes.at(scope).launcher {
-    some(launcher) => moves.start(scope, action, launcher)
+    some(launcher) => moves.replace(scope, action, launcher)
     none => action()
   }
 }

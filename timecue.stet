@@ -80,7 +80,7 @@ pub fn Player.follow(edit self, position: Duration) uses Clock, tasks {
   claim before Timeline.due { Clock.monotonic called }
 
   // Only a jump tells every move to stop, and it does so before it recalls anything.
-  claim never uses Moves.stop
+  claim never uses Moves.stop_and_wait
   claim before Moves.tell_all_to_stop { Player.carry_out never called }
   claim before Player.carry_out {
     last Clock.monotonic returned now
@@ -120,14 +120,14 @@ pub fn Player.jump_to(edit self, position: Duration) uses Clock, tasks {
 
 // Returns the scopes that have a move running, in the order that they were added. A move that's
 // stopping counts until it has ended.
-pub fn Player.moving_scopes(self) -> List<ScopeId> uses tasks { @moves.running() }
+pub fn Player.moving_scopes(self) -> List<ScopeId> uses tasks { @moves.moving_scopes() }
 
 // Stops the scope's move, if it has one running, and returns once that has ended. The scope stays
 // as it was left until its next recall, so a move that's waiting for its turn never starts.
 pub fn Player.stop_move(edit self, scope: ScopeId) uses Clock, tasks {
   claim @is_after_a_stop(old self)
-  claim before Moves.stop { Clock.monotonic called }
-  claim never uses Moves.start
+  claim before Moves.stop_and_wait { Clock.monotonic called }
+  claim never uses Moves.replace
   claim never uses Show.run
 
   started = Clock.monotonic()
@@ -137,19 +137,19 @@ pub fn Player.stop_move(edit self, scope: ScopeId) uses Clock, tasks {
 // Tells every running move to stop, as a jump does, and returns once they've ended.
 pub fn Player.stop_all_moves(edit self) uses Clock, tasks {
   claim @is_after_a_stop(old self)
-  claim before Moves.stop { Clock.monotonic called }
-  claim never uses Moves.start
+  claim before Moves.stop_and_wait { Clock.monotonic called }
+  claim never uses Moves.replace
   claim never uses Show.run
 
   started = Clock.monotonic()
-  @stop_by_hand(@moves.running(), started)
+  @stop_by_hand(@moves.moving_scopes(), started)
 }
 
 // The timecode runs on while moves brake, just as it does during a slow action.
 fn Player.stop_by_hand(edit self, scopes: [ScopeId], started: MonotonicTime) {
-  claim after Moves.stop returned true { Clock.monotonic called }
+  claim after Moves.stop_and_wait returned true { Clock.monotonic called }
 
-  if not @moves.stop(scopes) { return }
+  if not @moves.stop_and_wait(scopes) { return }
 
   ended = Clock.monotonic()
   unused = @allowance.at(started, @longest_step)
@@ -282,7 +282,7 @@ spec fn Player.is_after_a_stop(self, earlier: Player) -> Bool {
     and first_clock_reading() is some(started)
     and last Clock.monotonic returned ended
     and @allowance
-      == if Moves.stop returned true {
+      == if Moves.stop_and_wait returned true {
         unused = earlier.allowance.at(started, @longest_step)
         Allowance { amount: unused + allowance_for(ended - started), since: ended }
       } else {
