@@ -1,4 +1,4 @@
-// Tells continuous play and jitter from a jump.
+// Tells continuous play and jitter from a jump, and keeps the allowance for slow actions.
 
 pub type Step = Duration where it >= 0s
 
@@ -7,12 +7,38 @@ pub type Step = Duration where it >= 0s
 // step may be longer by `amount`. `since` is when the last call that ran an action ended.
 internal data Allowance { amount: Step, since: MonotonicTime }
 
+internal fn Allowance.new() -> Allowance {
+  Allowance { amount: 0s, since: MonotonicTime.distant_past() }
+}
+
 // What there is of the allowance for a call that begins at `now`. It lapses if the host was idle,
 // or an operator's later skip could be taken for the gap.
 internal fn Allowance.at(self, now: MonotonicTime, longest_step: Step) -> Step {
   claim result == if now <= @since + longest_step { @amount } else { 0s }
 
   if now - @since > longest_step { 0s } else { @amount }
+}
+
+// The allowance as a call that begins at `now` finds it.
+internal fn Allowance.as_of(self, now: MonotonicTime, longest_step: Step) -> Allowance {
+  Allowance { amount: @at(now, longest_step), since: @since }
+}
+
+// A step of play uses up its own length.
+internal fn Allowance.after_play(self, step: Duration) -> Allowance {
+  Allowance { amount: max(@amount - step, 0s), since: @since }
+}
+
+// A jump clears it.
+internal fn Allowance.after_jump(self) -> Allowance { Allowance { amount: 0s, since: @since } }
+
+// A call that ran an action, or stopped a move by hand, adds to it and keeps it alive.
+internal fn Allowance.after_acting(
+  self,
+  started: MonotonicTime,
+  ended: MonotonicTime,
+) -> Allowance {
+  Allowance { amount: @amount + allowance_for(ended - started), since: ended }
 }
 
 // What a call that ran an action adds to the allowance. The extra quarter is for fast play.

@@ -60,8 +60,8 @@ fn read_once(edit player: Player, from: Duration, reading: Duration) uses Clock,
 
   // What ran is the plan that was carried out, and in play that's what was due.
   prove last Player.carry_out(_, _, plan) returned _
-    and (every recall: Recall { (Show.run(_, recall) called) == plan.has(recall) })
-    and if not has_jumped() { show.is_play(plan, from, to) }
+    and (every recall: Recall { (Show.run(_, recall) called) == plan.recalls.has(recall) })
+    and if not has_jumped() { show.is_play(plan.recalls, from, to) }
 }
 
 // A reading that slips back within the tolerance, or is catching up, runs nothing and stops no
@@ -137,8 +137,8 @@ internal fn skipped_cues_stay_skipped(edit player: Player, passed: Duration, mov
   spec show = old player.timeline.show
 
   claim before Player.carry_out(_, position, plan) {
-    plan == show.merged_recall(position)
-      or every recall in plan { show.is_due(recall, passed, position) }
+    plan.recalls == show.merged_recall(position)
+      or every recall in plan.recalls { show.is_due(recall, passed, position) }
   }
 
   claim never uses Show.run except [Player.carry_out]
@@ -203,16 +203,17 @@ fn move_once(edit player: Player, move: Move, scope: ScopeId) {
 
   // The scope's last action is its last in the plan.
   prove last Player.carry_out(_, _, plan) returned _
-    and match plan.last_where(recall => recall.scope == scope) {
+    and match plan.recalls.last_where(recall => recall.scope == scope) {
       some(latest) => last Show.perform(_, scope, cue, _) returned _ and cue == latest.cue
       none => Show.perform(_, scope, _, _) never called
     }
 
   // That's of its state at the new position, and the plan only leaves it out in play.
   prove last Player.carry_out(_, _, plan) returned _
-    and match plan.last_where(recall => recall.scope == scope) {
+    and match plan.recalls.last_where(recall => recall.scope == scope) {
       some(latest) => show.is_state_at(latest, to)
-      none => old player.position is some(from) and from <= to and show.is_play(plan, from, to)
+      none =>
+        old player.position is some(from) and from <= to and show.is_play(plan.recalls, from, to)
     }
 }
 

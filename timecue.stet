@@ -38,6 +38,10 @@ pub unique type Player {
   pub readonly position: Duration? = none,
 }
 
+// What a reading or a reported jump calls for. `allowance` is what's left of the player's, before
+// the call adds its own time.
+internal data Plan { recalls: List<Recall>, allowance: Allowance, is_jump: Bool }
+
 // Returns a player of the show as it is now. It recalls nothing until it's given a position.
 //
 // `longest_step` is the furthest that the timecode moves between two readings in continuous play.
@@ -53,7 +57,7 @@ pub fn Player.new(
   claim result.jitter_tolerance == jitter_tolerance
   claim result.position is none and result.allowance.amount == 0s
 
-  allowance = Allowance { amount: 0s, since: MonotonicTime.distant_past() }
+  allowance = Allowance.new()
   Player { timeline: Timeline.new(show), longest_step, jitter_tolerance, allowance }
 }
 
@@ -64,58 +68,82 @@ pub fn Player.new(
 pub fn Player.follow(edit self, position: Duration) uses Clock, tasks {
   spec target = (old self).without_jitter(position)
 
+  // The position becomes the reading, unless that's jitter. The show and the settings stay.
   claim @position == target and @has_same_setup_as(old self)
+
+  // It recalls what `plan_for` calls for at that position, and does so just once.
   claim before Player.carry_out(_, _, plan) {
-    last Clock.monotonic returned now and plan == (old self).plan_for(target, now).0
+    last Clock.monotonic returned now and plan == (old self).plan_for(target, now)
   }
 
   claim Player.carry_out.calls.size == 1
+
+  // No action runs except as part of that plan.
   claim never uses Show.run except [Player.carry_out]
   claim never uses Show.perform except [Show.run]
-  claim before Show.run(_, recall) { not is_early(old @timeline.show, recall, position) }
-  claim first_clock_reading() is some(now)
-    and @has_allowance_after(old self, (old self).plan_for(target, now).1)
 
+  // Nothing is recalled from a cue that the timecode hasn't reached.
+  claim before Show.run(_, recall) { not is_early(old @timeline.show, recall, position) }
+
+  // The allowance is what the plan left of it, plus the call's time if it ran an action.
+  claim first_clock_reading() is some(now)
+    and @has_allowance_after(old self, (old self).plan_for(target, now).allowance.amount)
+
+  // That time includes working out the recalls, both for a jump and in play.
   claim before Show.merged_recall { Clock.monotonic called }
   claim before Timeline.due { Clock.monotonic called }
 
-  // Only a jump tells every move to stop, and it does so before it recalls anything.
+  // A reading never stops moves as a stop by hand does, which would wait for all of them.
   claim never uses Moves.stop_and_wait
+
+  // Only a jump tells every move to stop, and it does so before it recalls anything.
   claim before Moves.tell_all_to_stop { Player.carry_out never called }
   claim before Player.carry_out {
     last Clock.monotonic returned now
-      and (Moves.tell_all_to_stop returned _) == (old self).plan_for(target, now).2
+      and (Moves.tell_all_to_stop returned _) == (old self).plan_for(target, now).is_jump
   }
 
   // What ran is the plan, in the form that the laws in proved_runs.stet need.
   claim last Player.carry_out(_, _, plan) returned _
-    and every recall: Recall { (Show.run(_, recall) called) == plan.has(recall) }
+    and every recall: Recall { (Show.run(_, recall) called) == plan.recalls.has(recall) }
 
   started = Clock.monotonic()
   steadied = @without_jitter(position)
-  (plan, unused, is_jump) = @plan_for(steadied, started)
-  if is_jump { @moves.tell_all_to_stop() }
-  @carry_out(steadied, plan, started, unused)
+  plan = @plan_for(steadied, started)
+  if plan.is_jump { @moves.tell_all_to_stop() }
+  @carry_out(steadied, plan, started)
 }
 
-// Moves to a position, forward or back, and recalls each scope once: to its latest cue at or before
+// Jumps to a position, forward or back, and recalls each scope once: to its latest cue at or before
 // that position, or to its starting state if it has none. Moves that can stop are first told to,
 // and those that are waiting for their turns never start.
 pub fn Player.jump_to(edit self, position: Duration) uses Clock, tasks {
+  // It goes to exactly that position. The show and the settings stay.
   claim @position == position and @has_same_setup_as(old self)
-  claim before Player.carry_out(_, _, plan) { plan == (old @timeline.show).merged_recall(position) }
+
+  // It carries out the merged recall just once, and no action runs except as part of that.
+  claim before Player.carry_out(_, _, plan) {
+    plan.recalls == (old @timeline.show).merged_recall(position)
+  }
+
   claim Player.carry_out.calls.size == 1
   claim never uses Show.run except [Player.carry_out]
   claim never uses Show.perform except [Show.run]
+
+  // Nothing is recalled from a cue that the timecode hasn't reached.
   claim before Show.run(_, recall) { not is_early(old @timeline.show, recall, position) }
+
+  // It clears the allowance and adds its own time, which includes all that it does.
   claim @has_allowance_after(old self, unused: 0s)
   claim before Show.merged_recall { Clock.monotonic called }
-  claim before Player.carry_out { Moves.tell_all_to_stop returned _ }
   claim before Moves.tell_all_to_stop { Clock.monotonic called }
+
+  // It tells every move to stop before it recalls anything.
+  claim before Player.carry_out { Moves.tell_all_to_stop returned _ }
 
   started = Clock.monotonic()
   @moves.tell_all_to_stop()
-  @carry_out(position, @timeline.show.merged_recall(position), started, unused: 0s)
+  @carry_out(position, @plan_jump(position), started)
 }
 
 // Returns the scopes that have a move running, in the order that they were added. A move that's
@@ -152,8 +180,7 @@ fn Player.stop_by_hand(edit self, scopes: [ScopeId], started: MonotonicTime) {
   if not @moves.stop_and_wait(scopes) { return }
 
   ended = Clock.monotonic()
-  unused = @allowance.at(started, @longest_step)
-  @allowance = Allowance { amount: unused + allowance_for(ended - started), since: ended }
+  @allowance = @allowance.as_of(started, @longest_step).after_acting(started, ended)
 }
 
 // Jitter counts as another reading of the position. That's a step of play with no length, so it
@@ -170,18 +197,21 @@ internal fn Player.without_jitter(self, reading: Duration) -> Duration {
   reading
 }
 
-// Returns what a reading of the timecode calls for, how much of the allowance it leaves unused, and
-// whether it's a jump.
-fn Player.plan_for(self, position: Duration, now: MonotonicTime) -> (List<Recall>, Step, Bool) {
+// Decides whether a reading is play or a jump, and what it calls for.
+fn Player.plan_for(self, position: Duration, now: MonotonicTime) -> Plan {
   spec available = @allowance.at(now, @longest_step)
 
+  // Play runs the cues that are due, and uses up its own length of the allowance. A jump recalls
+  // every scope, and clears the allowance.
   claim if @position is some(previous)
       and is_continuous(position - previous, @longest_step, available) {
-    @timeline.show.is_play(result.0, previous, position)
-      and result.1 == available - min(position - previous, available)
-      and not result.2
+    @timeline.show.is_play(result.recalls, previous, position)
+      and result.allowance.amount == available - min(position - previous, available)
+      and not result.is_jump
   } else {
-    result.0 == @timeline.show.merged_recall(position) and result.1 == 0s and result.2
+    result.recalls == @timeline.show.merged_recall(position)
+      and result.allowance.amount == 0s
+      and result.is_jump
   }
 
   // The laws in proved_runs.stet tell a jump by the answer that `is_continuous` gave.
@@ -191,39 +221,40 @@ fn Player.plan_for(self, position: Duration, now: MonotonicTime) -> (List<Recall
 
   // Either way, the last recall of a scope is of its state at the new position.
   claim every scope: ScopeId {
-    if result.0.last_where(recall => recall.scope == scope) is some(latest) {
+    if result.recalls.last_where(recall => recall.scope == scope) is some(latest) {
       @timeline.show.is_state_at(latest, position)
     }
   }
 
-  allowance = @allowance.at(now, @longest_step)
-  if @position is some(previous) and is_continuous(position - previous, @longest_step, allowance) {
-    (@timeline.due(previous, position), max(allowance - (position - previous), 0s), false)
-  } else {
-    (@timeline.show.merged_recall(position), 0s, true)
-  }
+  previous = @position else return @plan_jump(position)
+  step = position - previous
+  allowance = @allowance.as_of(now, @longest_step)
+  if not is_continuous(step, @longest_step, allowance.amount) { return @plan_jump(position) }
+
+  recalls = @timeline.due(previous, position)
+  Plan { recalls, allowance: allowance.after_play(step), is_jump: false }
+}
+
+fn Player.plan_jump(self, position: Duration) -> Plan {
+  recalls = @timeline.show.merged_recall(position)
+  Plan { recalls, allowance: @allowance.after_jump(), is_jump: true }
 }
 
 // `started` is from before the plan was worked out, since the host waits for that too.
-fn Player.carry_out(
-  edit self,
-  position: Duration,
-  plan: [Recall],
-  started: MonotonicTime,
-  unused: Step,
-) {
-  proved require every recall in plan { @timeline.show.has_action(recall) }
+fn Player.carry_out(edit self, position: Duration, plan: Plan, started: MonotonicTime) {
+  proved require every recall in plan.recalls { @timeline.show.has_action(recall) }
 
-  claim before Show.run(_, recall) { plan.get(Show.run.calls.size) == recall }
-  claim Show.run.calls.size == plan.size
+  // It runs the plan's recalls in order, and no others.
+  claim before Show.run(_, recall) { plan.recalls.get(Show.run.calls.size) == recall }
+  claim Show.run.calls.size == plan.recalls.size
 
   // What follows from those, in the forms that the laws in proved_runs.stet need.
-  claim every recall: Recall { (Show.run(_, recall) called) == plan.has(recall) }
+  claim every recall: Recall { (Show.run(_, recall) called) == plan.recalls.has(recall) }
   claim before Show.run(_, _) {
-    every Show.run(_, earlier) returned _ { plan[..Show.run.calls.size].has(earlier) }
+    every Show.run(_, earlier) returned _ { plan.recalls[..Show.run.calls.size].has(earlier) }
   }
 
-  claim leaves_each_scope_by(plan)
+  claim leaves_each_scope_by(plan.recalls)
 
   // Whether this is a jump has already been decided.
   claim is_continuous never called and Moves.tell_all_to_stop never called
@@ -232,21 +263,24 @@ fn Player.carry_out(
   claim after Show.run(_, _) returned _ { Clock.monotonic called }
 
   @position = position
-  for done, recall in plan {
+  for done, recall in plan.recalls {
     // The recalls that have run are the part of the plan that's done.
-    invariant every each: Recall { (Show.run(_, each) called) == plan[..done].has(each) }
-    invariant leaves_each_scope_by(plan[..done])
+    invariant every each: Recall { (Show.run(_, each) called) == plan.recalls[..done].has(each) }
+    invariant leaves_each_scope_by(plan.recalls[..done])
 
     @timeline.show.run(recall, edit @moves)
   }
 
   ended = Clock.monotonic()
-  if plan.is_empty() {
-    @allowance.amount = unused
+  @allowance = if plan.recalls.is_empty() {
+    plan.allowance
   } else {
-    @allowance = Allowance { amount: unused + allowance_for(ended - started), since: ended }
+    plan.allowance.after_acting(started, ended)
   }
 }
+
+// The claims are written in terms of these definitions. They spell out the allowance for
+// themselves, and don't use its `after_` methods, so that they check those.
 
 internal spec fn Player.has_same_setup_as(self, other: Player) -> Bool {
   identical(@timeline, other.timeline)
