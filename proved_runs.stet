@@ -6,11 +6,11 @@ import ./moves { Moves }
 import ./show { CueId, Recall, ScopeId, Show }
 import ./timecue { Player, Step, first_clock_reading }
 
-// One of the two ways to move a player.
-internal data Move { position: Duration, is_jump_to: Bool }
+// A call that gives a player a position: `jump_to`, or else `follow`.
+internal data Call { position: Duration, is_jump_to: Bool }
 
-fn make(edit player: Player, move: Move) {
-  if move.is_jump_to { player.jump_to(move.position) } else { player.follow(move.position) }
+fn make(edit player: Player, call: Call) {
+  if call.is_jump_to { player.jump_to(call.position) } else { player.follow(call.position) }
 }
 
 // In continuous play, each cue's action for each scope runs exactly once, and in order. Nothing
@@ -98,11 +98,11 @@ internal fn steady_play_goes_on(edit player: Player, timecode: Duration, reading
   player.follow(reading)
 }
 
-// Where that law starts: a player is ready for the play that goes on during any move's actions.
-internal fn steady_play_starts(edit player: Player, move: Move) uses Clock, tasks {
-  claim has_kept_up(player, move.position)
+// Where that law starts: a player is ready for the play that goes on during any call's actions.
+internal fn steady_play_starts(edit player: Player, call: Call) uses Clock, tasks {
+  claim has_kept_up(player, call.position)
 
-  make(edit player, move)
+  make(edit player, call)
 }
 
 // Braking doesn't turn play into a jump. A player that was ready for the timecode is, after a stop
@@ -129,10 +129,10 @@ internal fn steady_play_outlasts_a_stop(
 
 // Once a player has passed a point, by a jump or by play, no cue up to there runs separately unless
 // the timecode goes back before it. That holds through any further jumps, forward or back.
-internal fn skipped_cues_stay_skipped(edit player: Player, passed: Duration, moves: [Move])
+internal fn skipped_cues_stay_skipped(edit player: Player, passed: Duration, calls: [Call])
     uses Clock, tasks {
   require player.position is some(start) and passed <= start
-  require moves.all(move => passed <= move.position)
+  require calls.all(call => passed <= call.position)
 
   spec show = old player.timeline.show
 
@@ -143,52 +143,52 @@ internal fn skipped_cues_stay_skipped(edit player: Player, passed: Duration, mov
 
   claim never uses Show.run except [Player.carry_out]
 
-  for move in moves {
+  for call in calls {
     invariant player.has_same_setup_as(old player)
     invariant player.position is some(previous) and passed <= previous
 
-    make(edit player, move)
+    make(edit player, call)
   }
 }
 
-// However a new player is moved about, it leaves each scope in the state for where it ends up.
+// Whatever positions a new player is given, it leaves each scope in the state for where it ends up.
 // That's never far from the last reading, however slowly the timecode was wound back.
 internal fn stage_matches_the_position(
   take show: Show,
   longest_step: Step,
   tolerance: Step,
-  moves: [Move],
+  calls: [Call],
   scope: ScopeId,
 ) -> Duration? uses Clock, tasks {
   require show.has_scope(scope)
 
-  claim if moves.last() is some(move) {
+  claim if calls.last() is some(call) {
     result is some(position)
-      and has_followed(move, position, tolerance)
+      and has_followed(call, position, tolerance)
       and is_left_at(old show, scope, position)
   }
 
   var player = Player.new(show, longest_step, tolerance)
-  for done, move in moves {
-    invariant match moves[..done].last() {
+  for done, call in calls {
+    invariant match calls[..done].last() {
       some(latest) => player.position is some(at) and has_followed(latest, at, tolerance)
       none => player.position is none
     }
 
     invariant if player.position is some(position) { is_left_at(old show, scope, position) }
 
-    move_once(edit player, move, scope)
+    call_once(edit player, call, scope)
   }
 
   player.position
 }
 
-// The same law, for one move. If it leaves the scope alone, then it played past none of its cues.
-fn move_once(edit player: Player, move: Move, scope: ScopeId) {
+// The same law, for one call. If it leaves the scope alone, then it played past none of its cues.
+fn call_once(edit player: Player, call: Call, scope: ScopeId) {
   proved require player.timeline.show.has_scope(scope)
 
   spec show = old player.timeline.show
-  spec to = if move.is_jump_to { move.position } else { (old player).without_jitter(move.position) }
+  spec to = if call.is_jump_to { call.position } else { (old player).without_jitter(call.position) }
 
   claim player.position == to and player.has_same_setup_as(old player)
   claim if Show.perform(_, scope, _, _) called {
@@ -199,7 +199,7 @@ fn move_once(edit player: Player, move: Move, scope: ScopeId) {
       and every cue: CueId { not show.is_due(Recall { scope, cue }, from, to) }
   }
 
-  make(edit player, move)
+  make(edit player, call)
 
   // The scope's last action is its last in the plan.
   prove last Player.carry_out(_, _, plan) returned _
@@ -250,10 +250,10 @@ spec fn is_short_step(player: Player, from: Duration, to: Duration) -> Bool {
   from - player.jitter_tolerance <= to and to - from <= player.longest_step
 }
 
-// The position is the move's own, or after a reading, ahead of that by at most the tolerance.
-spec fn has_followed(move: Move, position: Duration, tolerance: Duration) -> Bool {
-  lead = position.micros() - move.position.micros()
-  0 <= lead <= if move.is_jump_to { 0 } else { tolerance.micros() }
+// The position is the call's own, or after a reading, ahead of that by at most the tolerance.
+spec fn has_followed(call: Call, position: Duration, tolerance: Duration) -> Bool {
+  lead = position.micros() - call.position.micros()
+  0 <= lead <= if call.is_jump_to { 0 } else { tolerance.micros() }
 }
 
 // The player's allowance covers the gap from its position to the timecode's.

@@ -1,4 +1,4 @@
-// Compares the player with a plain model of the spec, on generated shows and moves.
+// Compares the player with a plain model of the spec, on generated shows and calls.
 
 import clock { Timer }
 import timecue { CueId, Player, ScopeId, Show }
@@ -11,9 +11,9 @@ type Second = Int where -2 <= it <= 8
 type Department = lights | sound | lift
 data ModelCue { at: Second, departments: List<Department> }
 
-// `catch_up` moves as far as the allowance, give or take its slip. In a `pause`, the host lets time
+// `catch_up` steps as far as the allowance, give or take its slip. In a `pause`, the host lets time
 // pass and gives no reading.
-type Move = nudge(Nudge) | read_at(Second) | jump_to(Second) | catch_up(Slip) | pause(Wait)
+type Call = nudge(Nudge) | read_at(Second) | jump_to(Second) | catch_up(Slip) | pause(Wait)
 type Nudge = Int where -1 <= it <= 3
 type Slip = Int where -3 <= it <= 3
 type LongestStep = Int where 0 <= it <= 2
@@ -89,7 +89,7 @@ fn time_taken(states: [Text], waits: Waits) -> Int {
 
 fn compare(
   cues: [ModelCue],
-  moves: [Move],
+  calls: [Call],
   waits: Waits,
   longest_step: LongestStep,
   tolerance: Tolerance = 0,
@@ -100,8 +100,8 @@ fn compare(
 
     // `idle` is how long ago the last action ended.
     var allowance = 0s, idle = 0
-    for move in moves {
-      position = match move {
+    for call in calls {
+      position = match call {
         :nudge(seconds) => (previous else -3) + seconds
         :catch_up(slip) => (previous else -3) + allowance.seconds() + slip
         :read_at(second) | :jump_to(second) => second
@@ -113,17 +113,17 @@ fn compare(
         }
       }
 
-      if move is :jump_to(_) { player.jump_to(position * 1s) } else { player.follow(position * 1s) }
+      if call is :jump_to(_) { player.jump_to(position * 1s) } else { player.follow(position * 1s) }
 
       // Jitter changes nothing.
-      if previous is some(held) and move is not :jump_to(_) and 0 < held - position <= tolerance {
+      if previous is some(held) and call is not :jump_to(_) and 0 < held - position <= tolerance {
         expect Stage.take_log().is_empty() and player.position == held * 1s
         continue
       }
 
       var expected = merged(cues, position)
       if previous is some(from)
-          and move is not :jump_to(_)
+          and call is not :jump_to(_)
           and from <= position
           and (position - from - longest_step) * 1s <= allowance {
         expected = played(cues, from, position)
@@ -142,27 +142,27 @@ fn compare(
   })
 }
 
-test "the player agrees with a plain model" (cues: List<ModelCue>, moves: List<Move>) {
-  compare(cues, moves, [0, 0, 0], longest_step: 2)
+test "the player agrees with a plain model" (cues: List<ModelCue>, calls: List<Call>) {
+  compare(cues, calls, [0, 0, 0], longest_step: 2)
 }
 
 test "the player agrees with a plain model when actions are slow" (
   cues: List<ModelCue>,
-  moves: List<Move>,
+  calls: List<Call>,
   waits: Waits,
   longest_step: LongestStep,
 ) {
-  compare(cues, moves, waits, longest_step)
+  compare(cues, calls, waits, longest_step)
 }
 
 test "the player agrees with a plain model when it has a jitter tolerance" (
   cues: List<ModelCue>,
-  moves: List<Move>,
+  calls: List<Call>,
   waits: Waits,
   longest_step: LongestStep,
   tolerance: Tolerance,
 ) {
-  compare(cues, moves, waits, longest_step, tolerance)
+  compare(cues, calls, waits, longest_step, tolerance)
 }
 
 // A stretch of playback at a percentage of normal speed, where 0 is stopped. If it's lossy, the

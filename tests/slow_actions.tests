@@ -1,3 +1,5 @@
+// Plays shows whose ordinary actions keep the host waiting.
+
 import clock { Timer }
 import runs
 import tasks
@@ -7,17 +9,18 @@ import ./support/stage { FakeStage, Stage }
 with Stage = FakeStage {}
 
 // Unlike `tasks.sleep`, a Timer waits for exactly as long as it's asked to.
-fn move_lift(state: Str) {
+fn set_slowly(state: Str) {
   _ = Timer.sleep(5s)
   Stage.set(state)
 }
 
-// The lift takes five seconds to move, and two lighting cues fall while it's rising.
+// The lift is an ordinary scope here. Its actions take five seconds, and two lighting cues fall
+// while it's rising.
 fn slow_show() -> Show {
   var show = Show.new()
   lights = show.add_scope(() => Stage.set("dark"))
-  lift = show.add_scope(() => move_lift("lift down"))
-  show.attach(show.add_cue(10s), lift, () => move_lift("lift up"))
+  lift = show.add_scope(() => set_slowly("lift down"))
+  show.attach(show.add_cue(10s), lift, () => set_slowly("lift up"))
   show.attach(show.add_cue(11s), lights, () => Stage.set("red"))
   show.attach(show.add_cue(12s), lights, () => Stage.set("blue"))
   show.attach(show.add_cue(17s), lights, () => Stage.set("green"))
@@ -175,7 +178,7 @@ test "an action can leave its slow work running while later cues play" {
     var show = Show.new()
     lights = show.add_scope(() => Stage.set("dark"))
     lift = show.add_scope(() => Stage.set("lift down"))
-    show.attach(show.add_cue(100ms), lift, () => _ = runs.start(() => move_lift("lift up")))
+    show.attach(show.add_cue(100ms), lift, () => _ = runs.start(() => set_slowly("lift up")))
     show.attach(show.add_cue(200ms), lights, () => Stage.set("red"))
 
     var player = Player.new(show)
