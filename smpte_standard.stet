@@ -1,5 +1,5 @@
-// What SMPTE timecode means, for the laws in proved.stet. It shares nothing with smpte.stet but the
-// names of the rates, so that a slip in either is caught.
+// What SMPTE timecode means, for the laws in proved_smpte.stet. It shares nothing with smpte.stet
+// but the names of the rates, so that a slip in either is caught.
 
 import ./smpte { FrameRate, Timecode }
 

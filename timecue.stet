@@ -34,7 +34,7 @@ pub unique type Player {
   internal readonly allowance: Allowance,
   moves: Moves = Moves.new(),
 
-  // The latest position on the timecode, or none before the first. Jitter doesn't move it back.
+  // The latest position on the timecode, or none before the first. Jitter doesn't set it back.
   pub readonly position: Duration? = none,
 }
 
@@ -44,8 +44,8 @@ internal data Plan { recalls: List<Recall>, allowance: Allowance, is_jump: Bool 
 
 // Returns a player of the show as it is now. It recalls nothing until it's given a position.
 //
-// `longest_step` is the furthest that the timecode moves between two readings in continuous play.
-// If you call `jump_to` for every jump yourself, pass `forever`.
+// `longest_step` is the furthest that the timecode advances between two readings in continuous
+// play. If you call `jump_to` for every jump yourself, pass `forever`.
 //
 // `jitter_tolerance` is the furthest that a reading may slip behind the position and not be a jump.
 pub fn Player.new(
@@ -103,7 +103,7 @@ pub fn Player.follow(edit self, position: Duration) uses Clock, tasks {
       and (Moves.tell_all_to_stop returned _) == (old self).plan_for(target, now).is_jump
   }
 
-  // What ran is the plan, in the form that the laws in proved_runs.stet need.
+  // What ran is the plan, in the form that the laws in proved_player.stet need.
   claim last Player.carry_out(_, _, plan) returned _
     and every recall: Recall { (Show.run(_, recall) called) == plan.recalls.has(recall) }
 
@@ -214,7 +214,7 @@ fn Player.plan_for(self, position: Duration, now: MonotonicTime) -> Plan {
       and result.is_jump
   }
 
-  // The laws in proved_runs.stet tell a jump by the answer that `is_continuous` gave.
+  // The laws in proved_player.stet tell a jump by the answer that `is_continuous` gave.
   claim if @position is some(previous) {
     (is_continuous returned false) != is_continuous(position - previous, @longest_step, available)
   }
@@ -248,7 +248,7 @@ fn Player.carry_out(edit self, position: Duration, plan: Plan, started: Monotoni
   claim before Show.run(_, recall) { plan.recalls.get(Show.run.calls.size) == recall }
   claim Show.run.calls.size == plan.recalls.size
 
-  // What follows from those, in the forms that the laws in proved_runs.stet need.
+  // What follows from those, in the forms that the laws in proved_player.stet need.
   claim every recall: Recall { (Show.run(_, recall) called) == plan.recalls.has(recall) }
   claim before Show.run(_, _) {
     every Show.run(_, earlier) returned _ { plan.recalls[..Show.run.calls.size].has(earlier) }

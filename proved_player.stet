@@ -1,5 +1,6 @@
-// Laws about a whole run of readings. Each gives them to a real player, and claims what it recalls,
-// whatever the clock says. This file is only here for its proofs, and users can't import it.
+// Proves what a player recalls over any series of calls, whatever the clock says: play runs each
+// cue once and outlasts slow actions, jitter does nothing, skipped cues stay skipped, and the stage
+// matches the position. This file is only here for its proofs, and users can't import it.
 
 import ./continuity { is_continuous }
 import ./moves { Moves }

@@ -1,30 +1,8 @@
-// Laws about several calls. This file is only here for its proofs, and users can't import it.
+// Proves that each frame rate has just the frames of its standard, in order and at their exact
+// positions. This file is only here for its proofs, and users can't import it.
 
 import ./smpte { FrameRate, Timecode }
 import ./smpte_standard { standard_of }
-import ./timeline { Timeline }
-
-// However continuous play is cut into readings, the same actions run in the same order.
-internal proof fn readings_add_up(
-  timeline: Timeline,
-  from: Duration,
-  between: Duration,
-  to: Duration,
-) {
-  require from <= between <= to
-
-  claim timeline.due(from, between) + timeline.due(between, to) == timeline.due(from, to)
-}
-
-// Playing on from a jump leaves each scope in the state that a jump straight there would.
-internal proof fn play_ends_where_a_jump_does(timeline: Timeline, from: Duration, to: Duration) {
-  require from <= to
-
-  spec history = timeline.show.merged_recall(from) + timeline.due(from, to)
-  claim every recall in timeline.show.merged_recall(to) {
-    history.last_where(each => each.scope == recall.scope) == recall
-  }
-}
 
 // A later timecode is a later position, so converting never reorders cues or makes two of them tie.
 pub proof fn timecodes_keep_their_order(rate: FrameRate, a: Timecode, b: Timecode) {
